@@ -1,0 +1,120 @@
+// Every separate ground on which the player holds a title. Grants are never merged or removed, so
+// losing one leaves the others as they were.
+
+pub type Ground = purchase | gift | subscription(until: Moment) | free_weekend(until: Moment)
+
+// Returns none for a ground that doesn't run out.
+pub fn Ground.end(self) -> Moment? {
+  match self {
+    :purchase | :gift => none
+    :subscription(until) | :free_weekend(until) => until
+  }
+}
+
+pub data Grant {
+  id: Text,
+  ground: Ground,
+  product: Text,
+  titles: Set<Text>,
+  granted_at: Moment,
+  is_reversed: Bool = false,
+}
+
+// `now` is no earlier than the grant, since grants are only added once they've happened.
+pub fn Grant.survives(self, now: Moment) -> Bool {
+  claim if @is_reversed { not result }
+  claim if not @is_reversed {
+    match @ground {
+      :purchase | :gift => result
+      :subscription(until) | :free_weekend(until) => result == (now < until)
+    }
+  }
+
+  has_ended = @ground.end() is some(end) and end <= now
+  not @is_reversed and not has_ended
+}
+
+// A grant's position in `grants` never changes, and older grants come first.
+pub type Ledger {
+  pub readonly grants: List<Grant> = [],
+  by_id: Map<Text, Size> = Map(),
+  by_title: Map<Text, List<Size>> = Map(),
+}
+  // Both indexes hold all the grants, and nothing else.
+  claim every id, position in @by_id { position < @grants.size and @grants[position].id == id }
+  claim every position, grant in @grants { @by_id.get(grant.id) == position }
+  claim every title: Text, position: Size {
+    is_listed(@by_title, title, position)
+      == (position < @grants.size and @grants[position].titles.has(title))
+  }
+
+spec fn is_listed(by_title: Map<Text, List<Size>>, title: Str, position: Size) -> Bool {
+  by_title.get(title) is some(positions) and positions.has(position)
+}
+
+pub fn Ledger.new() -> Ledger {
+  claim result.grants.is_empty()
+
+  Ledger {}
+}
+
+pub fn Ledger.position_of(self, id: Str) -> Size? {
+  claim if result is some(position) { position < @grants.size and @grants[position].id == id }
+  claim every position, grant in @grants {
+    if grant.id == id { result == position }
+  }
+
+  try @by_id.get(id)
+}
+
+// Every title that was ever granted, in the order of their ids.
+pub fn Ledger.titles(self) -> List<Text> { @by_title.keys().sorted() }
+
+// The positions of the grants by which the player holds this title, oldest first.
+pub fn Ledger.surviving(self, title: Str, now: Moment) -> List<Size> {
+  claim every position in result {
+    position < @grants.size and gives(@grants[position], title, now)
+  }
+
+  claim every position, grant in @grants {
+    if gives(grant, title, now) { result.has(position) }
+  }
+
+  positions = @by_title.get(title) else return []
+  positions.filter(position => @grants[position].survives(now))
+}
+
+pub spec fn gives(grant: Grant, title: Str, now: Moment) -> Bool {
+  grant.titles.has(title) and grant.survives(now)
+}
+
+pub fn Ledger.owns(self, title: Str, now: Moment) -> Bool {
+  claim result == any grant in @grants { gives(grant, title, now) }
+
+  not @surviving(title, now).is_empty()
+}
+
+pub fn Ledger.add(edit self, take grant: Grant) {
+  require @position_of(grant.id) is none
+  claim identical(@grants, old @grants + [old grant])
+
+  position = @grants.size
+  for title in grant.titles {
+    invariant every key: Text, listed: Size {
+      is_listed(@by_title, key, listed)
+        == (is_listed(old @by_title, key, listed)
+          or (listed == position and grant.titles.has(key) and not _rest.has(key)))
+    }
+
+    @by_title.get_or_insert(title, []).push(position)
+  }
+
+  @by_id[grant.id] = position
+  @grants.push(grant)
+}
+
+pub fn Ledger.mark_reversed(edit self, position: Size) {
+  require position < @grants.size
+
+  @grants[position].is_reversed = true
+}
