@@ -1,6 +1,8 @@
 // What the tests of several modules share.
 import ./catalog { AddOn, Bundle, Catalog, Game, Id, Product }
 import ./grants { Grant, Ground, Ledger }
+import ./history { Event, LastingGrant, Reversal, TimedGrant }
+import ./library { Library, replay }
 
 pub fn game(id: Id) -> Product { :game(Game { id }) }
 pub fn add_on(id: Id, base: Id) -> Product { :add_on(AddOn { id, base }) }
@@ -31,4 +33,26 @@ pub fn ledger_of(grants: [Grant]) -> Ledger {
   var ledger = Ledger.new()
   for granted in grants { ledger.add(granted) }
   ledger
+}
+
+pub fn purchase(at: Int, id: Id, product: Id) -> Event {
+  :purchase(LastingGrant { at: minute(at), id, product })
+}
+
+pub fn gift(at: Int, id: Id, product: Id) -> Event {
+  :gift(LastingGrant { at: minute(at), id, product })
+}
+
+pub fn subscription(at: Int, id: Id, product: Id, until: Int) -> Event {
+  :subscription(TimedGrant { at: minute(at), id, product, until: minute(until) })
+}
+
+pub fn free_weekend(at: Int, id: Id, product: Id, until: Int) -> Event {
+  :free_weekend(TimedGrant { at: minute(at), id, product, until: minute(until) })
+}
+
+pub fn reversal(at: Int, id: Id) -> Event { :reversal(Reversal { at: minute(at), grant: id }) }
+
+pub fn library_at(at: Int, history: [Event]) -> Library {
+  replay(sample_catalog(), history, minute(at))
 }

@@ -34,6 +34,10 @@ pub fn Grant.survives(self, now: Moment) -> Bool {
   not @is_reversed and not has_ended
 }
 
+pub spec fn has_same_terms(a: Grant, b: Grant) -> Bool {
+  identical(a, Grant { ..b, is_reversed: a.is_reversed })
+}
+
 // A grant's position in `grants` never changes, and older grants come first.
 pub type Ledger {
   pub readonly grants: List<Grant> = [],

@@ -1,0 +1,39 @@
+// What the storefront says has happened to one player.
+import json { Json }
+import ./catalog { Id }
+
+pub data LastingGrant { at: Moment, id: Id, product: Id }
+
+pub data TimedGrant { at: Moment, id: Id, product: Id, until: Moment }
+  where at <= until, "can't end before it begins"
+
+// A refund, a chargeback or a revoked key. It has already happened, so no refund limit applies.
+pub data Reversal { at: Moment, grant: Id }
+
+pub type Event =
+  | purchase(LastingGrant)
+  | gift(LastingGrant)
+  | subscription(TimedGrant)
+  | free_weekend(TimedGrant)
+  | reversal(Reversal)
+
+pub Event is Json { tag = :member("type") }
+
+pub fn Event.at(self) -> Moment {
+  match self {
+    :purchase(grant) | :gift(grant) => grant.at
+    :subscription(grant) | :free_weekend(grant) => grant.at
+    :reversal(reversal) => reversal.at
+  }
+}
+
+// The events up to and including `cutoff`, in the order that they happened. Those of one instant
+// keep the history's order, except that reversals go last, so that each follows the grant that it
+// names.
+pub fn events_through(history: [Event], cutoff: Moment) -> List<Event> {
+  claim is_permutation(result, history.filter(event => event.at() <= cutoff))
+
+  var events = history.filter(event => event.at() <= cutoff)
+  events.sort_by(event => (event.at(), event is :reversal(_)))
+  events
+}

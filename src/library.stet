@@ -1,0 +1,124 @@
+// One player's game library. Build it with `replay`, or an event at a time with `record`, and then
+// ask it questions. Its answers are for the moment `now`.
+import ./access { Access, access_to }
+import ./catalog { Catalog }
+import ./grants { Grant, Ground, Ledger, gives, has_same_terms }
+import ./history { Event, events_through }
+
+pub type Library {
+  pub readonly catalog: Catalog,
+  pub readonly now: Moment,
+  pub readonly ledger: Ledger,
+}
+
+pub type HistoryError =
+  | out_of_order(at: Moment)
+  | granted_twice(grant: Text)
+  | unknown_product(grant: Text, product: Text)
+  | reversal_without_grant(grant: Text)
+
+pub HistoryError is Shown {
+  fn text(self) -> Text {
+    match self {
+      :out_of_order(at) => "the library is already past {at}"
+      :granted_twice(grant) => "two grants have the id {grant}"
+      :unknown_product(grant, product) => "{grant} grants {product}, which isn't in the catalog"
+      :reversal_without_grant(grant) => "{grant} is reversed, but hadn't been granted"
+    }
+  }
+}
+
+// The library as it stood at `at`. The history may be in any order, and its later events are left
+// out.
+pub fn replay(take catalog: Catalog, history: [Event], at: Moment) -> Library {
+  events = events_through(history, at)
+  var library = Library.new(catalog, events.first()?.at() else at)
+  for event in events { library.record(event) }
+  library.advance(at)
+  library
+}
+
+pub fn Library.new(take catalog: Catalog, now: Moment) -> Library {
+  Library { catalog, now, ledger: Ledger.new() }
+}
+
+// Lets time pass with no event.
+pub fn Library.advance(edit self, to: Moment) {
+  if to < @now { fail HistoryError.out_of_order(to) }
+  @now = to
+}
+
+// Moves on to the event's time, and applies it.
+pub fn Library.record(edit self, event: Event) {
+  claim if fails { identical(self, old self) }
+
+  // No event drops or rewrites a grant, and only a reversal that names a grant reverses it.
+  claim if succeeds {
+    every position, was in old @ledger.grants {
+      @ledger.grants.get(position) is some(grant)
+        and has_same_terms(grant, was)
+        and grant.is_reversed
+          == (was.is_reversed or (event is :reversal(reversal) and reversal.grant == was.id))
+    }
+  }
+
+  // Each event that grants something adds one grant of its own, and nothing else adds any.
+  claim if succeeds {
+    added = @ledger.grants[(old @ledger.grants).size..]
+    match event {
+      :purchase(e) => @is_one_grant(added, e.id, :purchase, e.product)
+      :gift(e) => @is_one_grant(added, e.id, :gift, e.product)
+      :subscription(e) => @is_one_grant(added, e.id, :subscription(e.until), e.product)
+      :free_weekend(e) => @is_one_grant(added, e.id, :free_weekend(e.until), e.product)
+      :reversal(_) => added.is_empty()
+    }
+  }
+
+  claim if succeeds { @now == event.at() }
+
+  match event {
+    :purchase(grant) => @add_grant(grant.id, :purchase, grant.product, grant.at)
+    :gift(grant) => @add_grant(grant.id, :gift, grant.product, grant.at)
+    :subscription(grant) =>
+      @add_grant(grant.id, :subscription(grant.until), grant.product, grant.at)
+    :free_weekend(grant) =>
+      @add_grant(grant.id, :free_weekend(grant.until), grant.product, grant.at)
+    :reversal(reversal) => @reverse_grant(reversal.grant, reversal.at)
+  }
+}
+
+spec fn Library.is_one_grant(self, added: [Grant], id: Str, ground: Ground, product: Str) -> Bool {
+  added is [grant]
+    and @catalog.titles_in(product) is some(titles)
+    and grant == Grant { id, ground, product, titles, granted_at: @now }
+}
+
+fn Library.add_grant(edit self, id: Str, ground: Ground, product: Str, at: Moment) {
+  if @ledger.position_of(id) is not none { fail HistoryError.granted_twice(id) }
+  titles = @catalog.titles_in(product) else fail HistoryError.unknown_product(id, product)
+  @advance(at)
+  @ledger.add(Grant { id, ground, product, titles, granted_at: at })
+}
+
+fn Library.reverse_grant(edit self, id: Str, at: Moment) {
+  position = @ledger.position_of(id) else fail HistoryError.reversal_without_grant(id)
+  @advance(at)
+  @ledger.mark_reversed(position)
+}
+
+spec fn Library.has_grant_for(self, title: Str) -> Bool {
+  any grant in @ledger.grants { gives(grant, title, @now) }
+}
+
+pub fn Library.access(self, title: Str) -> Access {
+  // A title is owned while any one grant for it survives, whatever has become of its base game.
+  claim (result is not :not_owned) == @has_grant_for(title)
+
+  // That's all that a game needs to be playable. An add-on needs a grant for its base game too.
+  claim (result is :playable) == match @catalog.base_of(title) {
+    none => @has_grant_for(title)
+    some(base) => @has_grant_for(title) and @has_grant_for(base)
+  }
+
+  access_to(title, @catalog, @ledger, @now)
+}
