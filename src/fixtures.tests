@@ -3,6 +3,9 @@ import ./catalog { AddOn, Bundle, Catalog, Game, Id, Product }
 import ./grants { Grant, Ground, Ledger }
 import ./history { Event, LastingGrant, Reversal, TimedGrant }
 import ./library { Library, replay }
+import ./refunds { Limits }
+
+pub const sample_limits = Limits { days: 1, minutes: 120 }
 
 pub fn game(id: Id) -> Product { :game(Game { id }) }
 pub fn add_on(id: Id, base: Id) -> Product { :add_on(AddOn { id, base }) }
@@ -54,5 +57,5 @@ pub fn free_weekend(at: Int, id: Id, product: Id, until: Int) -> Event {
 pub fn reversal(at: Int, id: Id) -> Event { :reversal(Reversal { at: minute(at), grant: id }) }
 
 pub fn library_at(at: Int, history: [Event]) -> Library {
-  replay(sample_catalog(), history, minute(at))
+  replay(sample_catalog(), sample_limits, history, minute(at))
 }

@@ -1,6 +1,7 @@
 // Every separate ground on which the player holds a title. Grants are never merged or removed, so
 // losing one leaves the others as they were.
 
+pub type Count = Int where it >= 0
 pub type Ground = purchase | gift | subscription(until: Moment) | free_weekend(until: Moment)
 
 // Returns none for a ground that doesn't run out.
@@ -18,6 +19,7 @@ pub data Grant {
   titles: Set<Text>,
   granted_at: Moment,
   is_reversed: Bool = false,
+  minutes_counted: Count = 0,  // against its refund allowance
 }
 
 // `now` is no earlier than the grant, since grants are only added once they've happened.
@@ -35,7 +37,7 @@ pub fn Grant.survives(self, now: Moment) -> Bool {
 }
 
 pub spec fn has_same_terms(a: Grant, b: Grant) -> Bool {
-  identical(a, Grant { ..b, is_reversed: a.is_reversed })
+  identical(a, Grant { ..b, is_reversed: a.is_reversed, minutes_counted: a.minutes_counted })
 }
 
 // A grant's position in `grants` never changes, and older grants come first.

@@ -4,11 +4,20 @@ import ./access { Access, access_to }
 import ./catalog { Catalog }
 import ./grants { Grant, Ground, Ledger, gives, has_same_terms }
 import ./history { Event, events_through }
+import ./refunds { Limits, Refusal }
 
 pub type Library {
   pub readonly catalog: Catalog,
+  pub readonly limits: Limits,
   pub readonly now: Moment,
   pub readonly ledger: Ledger,
+}
+  claim every grant in @ledger.grants { grant.granted_at <= @now }
+
+pub data UnknownGrant { id: Text }
+
+pub UnknownGrant is Shown {
+  fn text(self) -> Text { "no grant so far has the id {@id}" }
 }
 
 pub type HistoryError =
@@ -30,16 +39,16 @@ pub HistoryError is Shown {
 
 // The library as it stood at `at`. The history may be in any order, and its later events are left
 // out.
-pub fn replay(take catalog: Catalog, history: [Event], at: Moment) -> Library {
+pub fn replay(take catalog: Catalog, limits: Limits, history: [Event], at: Moment) -> Library {
   events = events_through(history, at)
-  var library = Library.new(catalog, events.first()?.at() else at)
+  var library = Library.new(catalog, limits, events.first()?.at() else at)
   for event in events { library.record(event) }
   library.advance(at)
   library
 }
 
-pub fn Library.new(take catalog: Catalog, now: Moment) -> Library {
-  Library { catalog, now, ledger: Ledger.new() }
+pub fn Library.new(take catalog: Catalog, limits: Limits, now: Moment) -> Library {
+  Library { catalog, limits, now, ledger: Ledger.new() }
 }
 
 // Lets time pass with no event.
@@ -121,4 +130,23 @@ pub fn Library.access(self, title: Str) -> Access {
   }
 
   access_to(title, @catalog, @ledger, @now)
+}
+
+// Why this grant can't be refunded, or none if it can.
+pub fn Library.refund_refusal(self, id: Str) -> Refusal? {
+  claim succeeds == any grant in @ledger.grants { grant.id == id }
+
+  // A refund is offered exactly when a purchase stands, and is within both limits.
+  claim every grant in @ledger.grants {
+    if succeeds and grant.id == id {
+      (result is none)
+        == (grant.ground is :purchase
+          and not grant.is_reversed
+          and @now.micros() < grant.granted_at.micros() + @limits.days * 24h.micros()
+          and grant.minutes_counted <= @limits.minutes)
+    }
+  }
+
+  position = @ledger.position_of(id) else fail UnknownGrant { id }
+  @limits.refusal(@ledger.grants[position], @now)
 }

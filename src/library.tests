@@ -49,3 +49,17 @@ test "an event that makes no sense is refused" {
     reversal(1, "order"),
   ]) fails HistoryError.reversal_without_grant("order")
 }
+
+test "nobody is refunded twice, and buying again opens a new window" {
+  history = [purchase(0, "first", "kiln"), reversal(5, "first"), purchase(1000, "second", "kiln")]
+  expect library_at(4, history).refund_refusal("first") is none
+  expect library_at(5, history).refund_refusal("first") == :already_reversed
+  expect library_at(5, history).refund_refusal("second") fails UnknownGrant { id: "second" }
+  expect library_at(2439, history).refund_refusal("second") is none
+  expect library_at(2440, history).refund_refusal("second") == :too_late
+}
+
+test "a chargeback takes effect even when it's too late for a refund" {
+  library = library_at(9000, [purchase(0, "order", "kiln"), reversal(9000, "order")])
+  expect library.access("kiln") == :not_owned
+}
