@@ -1,0 +1,52 @@
+// The play sessions that are under way. Those of one game and its add-ons are merged into one run,
+// so that a minute that's reported twice is only played once.
+
+// A game that's running, and when each of its running add-ons stops.
+pub data Run { game: Text, until: Moment, add_ons: Map<Text, Moment> = Map() }
+
+// Play is counted as the clock strikes each whole minute, from `start` up to but not including
+// `end`. So a session of n minutes counts n, whenever it starts and however it's cut up.
+pub fn minutes_between(start: Moment, end: Moment) -> Int {
+  claim if start <= end { result >= 0 }
+  claim every n: Int {
+    if end.micros() - start.micros() == n * 1m.micros() { result == n }
+  }
+
+  end.micros().ceil_div(1m.micros()) - start.micros().ceil_div(1m.micros())
+}
+
+pub type Sessions { pub readonly runs: List<Run> }
+  // No game is running twice.
+  claim every i in 0..@runs.size, j in 0..i { @runs[i].game != @runs[j].game }
+
+pub fn Sessions.new() -> Sessions { Sessions { runs: [] } }
+
+// The minutes that have been reported, but are still to be played at `now`.
+pub spec fn minutes_left(runs: [Run], now: Moment) -> Int {
+  runs.sum(run => max(0, minutes_between(now, run.until)))
+}
+
+// `title` is the game itself, or one of its add-ons.
+pub fn Sessions.start(edit self, game: Str, title: Str, until: Moment) {
+  claim every now: Moment {
+    minutes_left(@runs, now) <= minutes_left(old @runs, now) + max(0, minutes_between(now, until))
+  }
+
+  position = @runs.find_where(run => run.game == game) else @runs.size
+  if position == @runs.size { @runs.push(Run { game, until }) }
+
+  edit run = @runs[position]
+  run.until = max(run.until, until)
+  if title != game {
+    edit end = run.add_ons.get_or_insert(title, until)
+    end = max(end, until)
+  }
+}
+
+pub fn Sessions.drop_finished(edit self, now: Moment) {
+  claim minutes_left(@runs, now) == minutes_left(old @runs, now)
+  claim every run in @runs { now < run.until }
+
+  @runs.retain(run => now < run.until)
+  for edit run in @runs { run.add_ons.retain((_, until) => now < until) }
+}
