@@ -1,7 +1,7 @@
 // What the tests of several modules share.
 import ./catalog { AddOn, Bundle, Catalog, Game, Id, Product }
-import ./grants { Grant, Ground, Ledger }
-import ./history { Event, LastingGrant, Reversal, TimedGrant }
+import ./grants { Count, Grant, Ground, Ledger }
+import ./history { Event, LastingGrant, Reversal, Session, TimedGrant }
 import ./library { Library, replay }
 import ./refunds { Limits }
 
@@ -52,6 +52,10 @@ pub fn subscription(at: Int, id: Id, product: Id, until: Int) -> Event {
 
 pub fn free_weekend(at: Int, id: Id, product: Id, until: Int) -> Event {
   :free_weekend(TimedGrant { at: minute(at), id, product, until: minute(until) })
+}
+
+pub fn play(at: Int, title: Id, minutes: Count) -> Event {
+  :play(Session { at: minute(at), title, minutes })
 }
 
 pub fn reversal(at: Int, id: Id) -> Event { :reversal(Reversal { at: minute(at), grant: id }) }

@@ -124,3 +124,20 @@ pub fn Ledger.mark_reversed(edit self, position: Size) {
 
   @grants[position].is_reversed = true
 }
+
+pub spec fn Ledger.minutes_counted(self) -> Int { @grants.sum(grant => grant.minutes_counted) }
+
+pub spec fn only_gained_minutes(later: Ledger, earlier: Ledger) -> Bool {
+  later.grants.size == earlier.grants.size and every position, was in earlier.grants {
+    grant = later.grants[position]
+    has_same_terms(grant, was)
+      and grant.is_reversed == was.is_reversed
+      and grant.minutes_counted >= was.minutes_counted
+  }
+}
+
+pub fn Ledger.count_minutes(edit self, position: Size, minutes: Count) {
+  require position < @grants.size
+
+  @grants[position].minutes_counted += minutes
+}

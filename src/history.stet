@@ -1,11 +1,15 @@
 // What the storefront says has happened to one player.
 import json { Json }
 import ./catalog { Id }
+import ./grants { Count }
 
 pub data LastingGrant { at: Moment, id: Id, product: Id }
 
 pub data TimedGrant { at: Moment, id: Id, product: Id, until: Moment }
   where at <= until, "can't end before it begins"
+
+// A session of an add-on is also a session of its base game.
+pub data Session { at: Moment, title: Id, minutes: Count }
 
 // A refund, a chargeback or a revoked key. It has already happened, so no refund limit applies.
 pub data Reversal { at: Moment, grant: Id }
@@ -15,6 +19,7 @@ pub type Event =
   | gift(LastingGrant)
   | subscription(TimedGrant)
   | free_weekend(TimedGrant)
+  | play(Session)
   | reversal(Reversal)
 
 pub Event is Json { tag = :member("type") }
@@ -23,6 +28,7 @@ pub fn Event.at(self) -> Moment {
   match self {
     :purchase(grant) | :gift(grant) => grant.at
     :subscription(grant) | :free_weekend(grant) => grant.at
+    :play(session) => session.at
     :reversal(reversal) => reversal.at
   }
 }

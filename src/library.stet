@@ -2,17 +2,21 @@
 // ask it questions. Its answers are for the moment `now`.
 import ./access { Access, access_to }
 import ./catalog { Catalog }
-import ./grants { Grant, Ground, Ledger, gives, has_same_terms }
-import ./history { Event, events_through }
+import ./grants { Grant, Ground, Ledger, only_gained_minutes, gives, has_same_terms }
+import ./history { Event, Session, events_through }
+import ./playtime { next_stretch }
 import ./refunds { Limits, Refusal }
+import ./sessions { Sessions, minutes_between }
 
 pub type Library {
   pub readonly catalog: Catalog,
   pub readonly limits: Limits,
   pub readonly now: Moment,
   pub readonly ledger: Ledger,
+  sessions: Sessions,
 }
   claim every grant in @ledger.grants { grant.granted_at <= @now }
+  claim every run in @sessions.runs { run.is_current(@now) }
 
 pub data UnknownGrant { id: Text }
 
@@ -24,6 +28,7 @@ pub type HistoryError =
   | out_of_order(at: Moment)
   | granted_twice(grant: Text)
   | unknown_product(grant: Text, product: Text)
+  | unknown_title(title: Text)
   | reversal_without_grant(grant: Text)
 
 pub HistoryError is Shown {
@@ -32,6 +37,7 @@ pub HistoryError is Shown {
       :out_of_order(at) => "the library is already past {at}"
       :granted_twice(grant) => "two grants have the id {grant}"
       :unknown_product(grant, product) => "{grant} grants {product}, which isn't in the catalog"
+      :unknown_title(title) => "{title} is played, but isn't a game or an add-on in the catalog"
       :reversal_without_grant(grant) => "{grant} is reversed, but hadn't been granted"
     }
   }
@@ -48,13 +54,28 @@ pub fn replay(take catalog: Catalog, limits: Limits, history: [Event], at: Momen
 }
 
 pub fn Library.new(take catalog: Catalog, limits: Limits, now: Moment) -> Library {
-  Library { catalog, limits, now, ledger: Ledger.new() }
+  Library { catalog, limits, now, ledger: Ledger.new(), sessions: Sessions.new() }
 }
 
-// Lets time pass with no event.
+// Lets time pass with no event, and counts what is played meanwhile.
 pub fn Library.advance(edit self, to: Moment) {
+  claim if fails { identical(self, old self) } else { @now == to }
+  claim only_gained_minutes(@ledger, old @ledger)
+
   if to < @now { fail HistoryError.out_of_order(to) }
-  @now = to
+  while @now < to { @play_stretch(to) }
+}
+
+fn Library.play_stretch(edit self, to: Moment) {
+  proved require @now < to
+  claim old @now < @now <= to
+  claim only_gained_minutes(@ledger, old @ledger)
+
+  stretch = next_stretch(@sessions.runs, @ledger, @limits, @now, to)
+  minutes = minutes_between(@now, stretch.until)
+  for payer in stretch.payers { @ledger.count_minutes(payer, minutes) }
+  @sessions.drop_finished(stretch.until)
+  @now = stretch.until
 }
 
 // Moves on to the event's time, and applies it.
@@ -79,7 +100,7 @@ pub fn Library.record(edit self, event: Event) {
       :gift(e) => @is_one_grant(added, e.id, :gift, e.product)
       :subscription(e) => @is_one_grant(added, e.id, :subscription(e.until), e.product)
       :free_weekend(e) => @is_one_grant(added, e.id, :free_weekend(e.until), e.product)
-      :reversal(_) => added.is_empty()
+      :play(_) | :reversal(_) => added.is_empty()
     }
   }
 
@@ -92,6 +113,7 @@ pub fn Library.record(edit self, event: Event) {
       @add_grant(grant.id, :subscription(grant.until), grant.product, grant.at)
     :free_weekend(grant) =>
       @add_grant(grant.id, :free_weekend(grant.until), grant.product, grant.at)
+    :play(session) => @start_session(session)
     :reversal(reversal) => @reverse_grant(reversal.grant, reversal.at)
   }
 }
@@ -107,6 +129,14 @@ fn Library.add_grant(edit self, id: Str, ground: Ground, product: Str, at: Momen
   titles = @catalog.titles_in(product) else fail HistoryError.unknown_product(id, product)
   @advance(at)
   @ledger.add(Grant { id, ground, product, titles, granted_at: at })
+}
+
+fn Library.start_session(edit self, session: Session) {
+  if not @catalog.has_title(session.title) { fail HistoryError.unknown_title(session.title) }
+  @advance(session.at)
+  game = @catalog.base_of(session.title) else session.title
+  until = session.at + 1m * session.minutes
+  if @now < until { @sessions.start(game, session.title, until) }
 }
 
 fn Library.reverse_grant(edit self, id: Str, at: Moment) {

@@ -1,4 +1,4 @@
-import ./fixtures { free_weekend, gift, library_at, minute, purchase, reversal, subscription }
+import ./fixtures { free_weekend, gift, library_at, minute, play, purchase, reversal, subscription }
 
 test "a gift keeps a game playable after its bundle is reversed" {
   library = library_at(9, [
@@ -62,4 +62,62 @@ test "nobody is refunded twice, and buying again opens a new window" {
 test "a chargeback takes effect even when it's too late for a refund" {
   library = library_at(9000, [purchase(0, "order", "kiln"), reversal(9000, "order")])
   expect library.access("kiln") == :not_owned
+}
+
+// The minutes that have counted against each grant, oldest first.
+fn counted_at(at: Int, history: [Event]) -> List<Int> {
+  library_at(at, history).ledger.grants.map(grant => grant.minutes_counted)
+}
+
+test "a game that's bought twice uses one allowance, and its minutes stay there after a refund" {
+  history = [
+    purchase(0, "single", "harbor"),
+    purchase(0, "bundle", "both-games"),
+    play(10, "harbor", minutes: 200),
+    reversal(160, "single"),
+  ]
+  expect counted_at(40, history) == [30, 0]
+  expect counted_at(999, history) == [150, 50]
+  expect library_at(130, history).refund_refusal("single") is none
+  expect library_at(131, history).refund_refusal("single") == :played_too_long
+  expect library_at(999, history).refund_refusal("bundle") is none
+}
+
+test "a session begins to count when the free weekend ends" {
+  expect counted_at(999, [
+    free_weekend(0, "weekend", "kiln", until: 300),
+    play(0, "kiln", minutes: 345),
+    purchase(100, "order", "kiln"),
+  ]) == [0, 45]
+}
+
+test "play with no grant doesn't count against a later purchase" {
+  expect counted_at(999, [play(0, "kiln", minutes: 200), purchase(190, "order", "kiln")]) == [10]
+}
+
+test "an add-on can't hide play from its base game's allowance" {
+  orders: List<Event> = [purchase(0, "add-on", "storms"), purchase(100, "game", "harbor")]
+  expect counted_at(999, orders + [play(100, "storms", minutes: 600)]) == [121, 479]
+
+  // The add-on's window closes at minute 1440.
+  expect counted_at(1500, orders + [play(1430, "storms", minutes: 60)]) == [10, 50]
+}
+
+test "overlapping sessions count once for each game" {
+  history: List<Event> = [purchase(0, "order", "both-games"), play(0, "harbor", minutes: 30)]
+  expect counted_at(99, history + [play(20, each("harbor", "storms"), minutes: 30)]) == [50]
+  expect counted_at(99, history + [play(20, "kiln", minutes: 30)]) == [60]
+}
+
+test "a session may be empty, or run for thousands of years" {
+  order = purchase(0, "order", "kiln")
+  expect counted_at(9, [order, play(0, "kiln", minutes: 0)]) == [0]
+  expect counted_at(4_000_000_000, [order, play(0, "kiln", Int.max_value())]) == [4_000_000_000]
+
+  // No time is left after the last Moment, so a session that starts there is empty too.
+  expect counted_at(Int.max_value(), [order, play(Int.max_value(), "kiln", minutes: 3)]) == [0]
+}
+
+test "only a title can be played" {
+  expect library_at(9, [play(0, each("deluxe", "moon"), minutes: 1)]) fails :unknown_title(_)
 }

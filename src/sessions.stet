@@ -4,6 +4,10 @@
 // A game that's running, and when each of its running add-ons stops.
 pub data Run { game: Text, until: Moment, add_ons: Map<Text, Moment> = Map() }
 
+pub spec fn Run.is_current(self, now: Moment) -> Bool {
+  now < @until and every _, end in @add_ons { now < end }
+}
+
 // Play is counted as the clock strikes each whole minute, from `start` up to but not including
 // `end`. So a session of n minutes counts n, whenever it starts and however it's cut up.
 pub fn minutes_between(start: Moment, end: Moment) -> Int {
@@ -45,7 +49,7 @@ pub fn Sessions.start(edit self, game: Str, title: Str, until: Moment) {
 
 pub fn Sessions.drop_finished(edit self, now: Moment) {
   claim minutes_left(@runs, now) == minutes_left(old @runs, now)
-  claim every run in @runs { now < run.until }
+  claim every run in @runs { run.is_current(now) }
 
   @runs.retain(run => now < run.until)
   for edit run in @runs { run.add_ons.retain((_, until) => now < until) }
