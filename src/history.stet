@@ -33,6 +33,10 @@ pub fn Event.at(self) -> Moment {
   }
 }
 
+pub spec fn Event.minutes_played(self) -> Int {
+  if self is :play(session) { session.minutes } else { 0 }
+}
+
 // The events up to and including `cutoff`, in the order that they happened. Those of one instant
 // keep the history's order, except that reversals go last, so that each follows the grant that it
 // names.

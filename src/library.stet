@@ -6,7 +6,7 @@ import ./grants { Grant, Ground, Ledger, only_gained_minutes, gives, has_same_te
 import ./history { Event, Session, events_through }
 import ./playtime { next_stretch }
 import ./refunds { Limits, Refusal }
-import ./sessions { Sessions, minutes_between }
+import ./sessions { Sessions, each_run_plays, minutes_between, minutes_left }
 
 pub type Library {
   pub readonly catalog: Catalog,
@@ -17,6 +17,12 @@ pub type Library {
 }
   claim every grant in @ledger.grants { grant.granted_at <= @now }
   claim every run in @sessions.runs { run.is_current(@now) }
+  // A minute that has counted against a purchase stays there.
+  claim every pub method {
+    every position, was in old @ledger.grants {
+      @ledger.grants.get(position) is some(grant) and grant.minutes_counted >= was.minutes_counted
+    }
+  }
 
 pub data UnknownGrant { id: Text }
 
@@ -46,9 +52,19 @@ pub HistoryError is Shown {
 // The library as it stood at `at`. The history may be in any order, and its later events are left
 // out.
 pub fn replay(take catalog: Catalog, limits: Limits, history: [Event], at: Moment) -> Library {
+  // All the purchases together are never charged for more minutes than were played.
+  claim if succeeds {
+    result.ledger.minutes_counted() <= history.sum(event => event.minutes_played())
+  }
+
   events = events_through(history, at)
   var library = Library.new(catalog, limits, events.first()?.at() else at)
-  for event in events { library.record(event) }
+  for done, event in events {
+    invariant library.minutes_at_stake() <= events[..done].sum(past => past.minutes_played())
+
+    library.record(event)
+  }
+
   library.advance(at)
   library
 }
@@ -57,10 +73,16 @@ pub fn Library.new(take catalog: Catalog, limits: Limits, now: Moment) -> Librar
   Library { catalog, limits, now, ledger: Ledger.new(), sessions: Sessions.new() }
 }
 
+// The most that could ever be counted, if no other session began.
+spec fn Library.minutes_at_stake(self) -> Int {
+  @ledger.minutes_counted() + minutes_left(@sessions.runs, @now)
+}
+
 // Lets time pass with no event, and counts what is played meanwhile.
 pub fn Library.advance(edit self, to: Moment) {
   claim if fails { identical(self, old self) } else { @now == to }
   claim only_gained_minutes(@ledger, old @ledger)
+  claim @minutes_at_stake() <= (old self).minutes_at_stake()
 
   if to < @now { fail HistoryError.out_of_order(to) }
   while @now < to { @play_stretch(to) }
@@ -70,10 +92,17 @@ fn Library.play_stretch(edit self, to: Moment) {
   proved require @now < to
   claim old @now < @now <= to
   claim only_gained_minutes(@ledger, old @ledger)
+  claim @minutes_at_stake() <= (old self).minutes_at_stake()
 
   stretch = next_stretch(@sessions.runs, @ledger, @limits, @now, to)
   minutes = minutes_between(@now, stretch.until)
-  for payer in stretch.payers { @ledger.count_minutes(payer, minutes) }
+  proof each_run_plays(@sessions.runs, @now, stretch.until)
+  for done, payer in stretch.payers {
+    invariant @ledger.minutes_counted() == (old @ledger).minutes_counted() + done * minutes
+
+    @ledger.count_minutes(payer, minutes)
+  }
+
   @sessions.drop_finished(stretch.until)
   @now = stretch.until
 }
@@ -105,6 +134,7 @@ pub fn Library.record(edit self, event: Event) {
   }
 
   claim if succeeds { @now == event.at() }
+  claim @minutes_at_stake() <= (old self).minutes_at_stake() + event.minutes_played()
 
   match event {
     :purchase(grant) => @add_grant(grant.id, :purchase, grant.product, grant.at)

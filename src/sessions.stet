@@ -30,6 +30,15 @@ pub spec fn minutes_left(runs: [Run], now: Moment) -> Int {
   runs.sum(run => max(0, minutes_between(now, run.until)))
 }
 
+// While no run ends, each minute that passes uses up one minute of each run.
+pub proof fn each_run_plays(runs: [Run], start: Moment, end: Moment) {
+  require start <= end, every run in runs { end <= run.until }
+  claim minutes_left(runs, start)
+    == minutes_left(runs, end) + runs.size * minutes_between(start, end)
+
+  if not runs.is_empty() { each_run_plays(runs[..runs.size - 1], start, end) }
+}
+
 // `title` is the game itself, or one of its add-ons.
 pub fn Sessions.start(edit self, game: Str, title: Str, until: Moment) {
   claim every now: Moment {
