@@ -74,7 +74,11 @@ pub fn Ledger.position_of(self, id: Str) -> Size? {
 }
 
 // Every title that was ever granted, in the order of their ids.
-pub fn Ledger.titles(self) -> List<Text> { @by_title.keys().sorted() }
+pub fn Ledger.titles(self) -> List<Text> {
+  claim every grant in @grants, title in grant.titles { result.has(title) }
+
+  @by_title.keys().sorted()
+}
 
 // The positions of the grants by which the player holds this title, oldest first.
 pub fn Ledger.surviving(self, title: Str, now: Moment) -> List<Size> {

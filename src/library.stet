@@ -210,3 +210,48 @@ pub fn Library.refund_refusal(self, id: Str) -> Refusal? {
   position = @ledger.position_of(id) else fail UnknownGrant { id }
   @limits.refusal(@ledger.grants[position], @now)
 }
+
+pub data Loss { title: Text, was: Access, becomes: Access }
+
+// What would change if this grant were refunded or otherwise reversed now, in order of title.
+pub fn Library.losses_without(self, id: Str) -> List<Loss> {
+  claim succeeds == any grant in @ledger.grants { grant.id == id }
+
+  // Each loss that's listed really happens, and every other title is left as it was.
+  claim if succeeds {
+    every loss in result {
+      loss.was == @access(loss.title)
+        and loss.becomes == @access_without(id, loss.title)
+        and loss.was != loss.becomes
+    }
+  }
+
+  claim if succeeds {
+    every title: Text {
+      @access(title) == @access_without(id, title) or any loss in result { loss.title == title }
+    }
+  }
+
+  position = @ledger.position_of(id) else fail UnknownGrant { id }
+  var remaining = copy @ledger
+  remaining.mark_reversed(position)
+  prove every title: Text { remaining.owns(title, @now) == @has_other_grant(id, title) }
+
+  var losses = List<Loss>()
+  for title in @ledger.titles() {
+    was = @access(title)
+    becomes = access_to(title, @catalog, remaining, @now)
+    if was != becomes { losses.push(Loss { title, was, becomes }) }
+  }
+
+  losses
+}
+
+spec fn Library.has_other_grant(self, id: Str, title: Str) -> Bool {
+  any grant in @ledger.grants { grant.id != id and gives(grant, title, @now) }
+}
+
+spec fn Library.access_without(self, id: Str, title: Str) -> Access {
+  if not @has_other_grant(id, title) { return :not_owned }
+  if @has_other_grant(id, @catalog.base_of(title) else title) { :playable } else { :base_missing }
+}

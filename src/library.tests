@@ -121,3 +121,22 @@ test "a session may be empty, or run for thousands of years" {
 test "only a title can be played" {
   expect library_at(9, [play(0, each("deluxe", "moon"), minutes: 1)]) fails :unknown_title(_)
 }
+
+test "a preview names what the refund takes, and the add-ons that it strands" {
+  library = library_at(9, [
+    purchase(0, "bundle", "both-games"),
+    gift(1, "present", "kiln"),
+    purchase(2, "extra", "storms"),
+  ])
+  expect library.losses_without("bundle") == [
+    Loss { title: "harbor", was: :playable, becomes: :not_owned },
+    Loss { title: "storms", was: :playable, becomes: :base_missing },
+  ]
+  expect library.losses_without("present") == []
+  expect library.losses_without("other") fails UnknownGrant { id: "other" }
+}
+
+test "a preview names an add-on that's lost while it's already stranded" {
+  expect library_at(9, [purchase(0, "extra", "storms")]).losses_without("extra")
+    == [Loss { title: "storms", was: :base_missing, becomes: :not_owned }]
+}
