@@ -103,6 +103,24 @@ test "an add-on can't hide play from its base game's allowance" {
   expect counted_at(1500, orders + [play(1430, "storms", minutes: 60)]) == [10, 50]
 }
 
+test "an add-on's purchase takes over when its free weekend ends" {
+  expect counted_at(99, [
+    purchase(0, "game", "harbor"),
+    purchase(0, "add-on", "storms"),
+    free_weekend(0, "weekend", "storms", until: 30),
+    play(0, "storms", minutes: 50),
+  ]) == [30, 20, 0]
+}
+
+test "two games at once use up their bundle's allowance in half the time" {
+  expect counted_at(999, [
+    purchase(0, "game", "harbor"),
+    purchase(0, "bundle", "sampler"),
+    play(0, "kiln", minutes: 200),
+    play(0, "reefs", minutes: 200),
+  ]) == [200 - 61, 200 + 61]
+}
+
 test "overlapping sessions count once for each game" {
   history: List<Event> = [purchase(0, "order", "both-games"), play(0, "harbor", minutes: 30)]
   expect counted_at(99, history + [play(20, each("harbor", "storms"), minutes: 30)]) == [50]
