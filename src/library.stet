@@ -192,6 +192,13 @@ pub fn Library.access(self, title: Str) -> Access {
   access_to(title, @catalog, @ledger, @now)
 }
 
+// Every grant by which the player still holds this title, oldest first.
+pub fn Library.grants_for(self, title: Str) -> List<read Grant> {
+  var grants = List<read Grant>()
+  for position in @ledger.surviving(title, @now) { grants.push(@ledger.grants[position]) }
+  grants
+}
+
 // Why this grant can't be refunded, or none if it can.
 pub fn Library.refund_refusal(self, id: Str) -> Refusal? {
   claim succeeds == any grant in @ledger.grants { grant.id == id }
