@@ -16,7 +16,9 @@ data Options {
 }
 
 type Command =
-  | playable  // list each title, whether it launches, and on what grounds
+  | playable              // list each title, whether it launches, and on what grounds
+  | refundable            // list each purchase, and whether it can be refunded
+  | what_if(grant: Text)  // list what would stop working if this grant were refunded
 
 Options is cli.Cli { at as "--at TIME", command as "COMMAND" }
 
@@ -39,6 +41,8 @@ fn load_library(options: Options) -> Library {
 fn answer(command: Command, library: Library) -> Text {
   match command {
     :playable => report.playable(library)
+    :refundable => report.refundable(library)
+    :what_if(grant) => report.what_if(library, grant) catch e { fail Invalid { message: "{e}" } }
   }
 }
 

@@ -35,6 +35,36 @@ test "playable lists each title with its grounds" with scenarios {
   })
 }
 
+test "refundable lists each purchase with its verdict" with scenarios {
+  with_tool(() => {
+    expect owns("refundable") == printed("""
+      PURCHASE  PRODUCT        MINUTES     REFUNDABLE
+      order-1   winter-bundle  45 of 120   yes, until 2027-01-15T10:00:00Z
+      order-2   moth-lanterns  121 of 120  no, it has been played for too long
+      order-3   moth           0 of 120    no, it has already been reversed
+      """)
+    expect owns("refundable", at: "2027-01-15T10:00:00Z").stdout
+      .contains("45 of 120   no, its refund window")
+    expect owns("refundable", at: "2026-12-31T00:00:00Z") == printed("Nothing has been bought.")
+  })
+}
+
+test "what-if lists what a refund would stop" with scenarios {
+  with_tool(() => {
+    expect owns("what-if order-1") == printed("""
+      order-1 can be refunded.
+      TITLE          NOW       WITHOUT IT
+      harbor         playable  not owned
+      harbor-storms  playable  owned, needs harbor
+      """)
+    expect owns("what-if order-3") == printed("""
+      order-3 can't be refunded: it has already been reversed.
+      Without it, nothing would stop working.
+      """)
+    expect owns("what-if order-9") == refused(1, "no grant so far has the id order-9")
+  })
+}
+
 test "the answer is for now, unless a time is given" with scenarios {
   with_tool(() => {
     gift = `{"type": "gift", "at": "WHEN", "id": "g", "product": "kiln"}`
@@ -72,4 +102,5 @@ test "a damaged history is answered or refused" (position: u16, new_byte: u8?) {
   events = input.parse_history(damaged.utf8_lossy()) catch _ { return }
   library = replay(shop.catalog, shop.limits, events, at) catch _ { return }
   expect report.playable(library).ends_with("\n")
+  expect report.refundable(library).ends_with("\n")
 }
