@@ -24,3 +24,22 @@ answers are in src/playtime.stet.
 4. I'm offered a refund exactly when my purchase stands, and is within both of the storefront's limits.
 5. A reversal takes away the one grant that it names, and no other.
 6. What I'm told that a refund would stop is exactly what it does stop.
+
+## Other rules that a user would notice
+- A grant holds from its `at`, and is gone at its `until` or its reversal. A day is 24 hours.
+- A bundle has one allowance for all of its titles. It can't hold another bundle, and an add-on's
+  base can't be another add-on.
+- The one catalog applies to the whole history, so a bundle or a subscription whose titles change
+  needs a new product id.
+- A subscription's renewal is a new grant, with an id of its own.
+- A reversal takes effect whatever the refund limits say, and a second one of the same grant does
+  nothing.
+- Events of one instant keep the history's order, except that reversals go last.
+- A history is refused if two grants share an id, if it names something that isn't in the catalog,
+  or if it reverses a grant that hasn't been made yet. Events after the time that's asked about only
+  have to be well formed.
+- A field that the format doesn't have is refused.
+- Play is counted as the clock strikes each whole minute, by the grants that hold at that instant. A
+  session that's still running counts as far as it has got.
+- Play of a game that the player didn't own at the time is accepted, and counts against nothing.
+- A refund deadline after the year 9999 is printed as the end of that year.
