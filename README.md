@@ -76,7 +76,8 @@ These hold for every call of the library that returns.
 - A title is owned exactly while some grant for it is neither reversed nor run out. An owned game is
   playable. An owned add-on is playable exactly when its base game is owned too.
 - Each grant that's recorded is kept separately, and a reversal takes away only the one that it names.
-  An event that's refused changes nothing.
+- An event is refused only if it's in the library's past, reuses a grant's id or names something unknown.
+  It then changes nothing.
 - As time passes, the purchases together are charged at most one minute for each minute of each running
   game, and never more in all than the history's sessions add up to. A minute that has counted against
   a purchase stays there.

@@ -2,7 +2,7 @@
 // ask it questions. Its answers are for the moment `now`.
 import ./access { Access, access_to }
 import ./catalog { Catalog }
-import ./grants { Grant, Ground, Ledger, only_gained_minutes, gives, has_same_terms }
+import ./grants { Grant, Ground, Ledger, gives, has_same_terms, only_gained_minutes }
 import ./history { Event, Session, events_through }
 import ./playtime { next_stretch }
 import ./refunds { Limits, Refusal }
@@ -17,6 +17,7 @@ pub type Library {
 }
   claim every grant in @ledger.grants { grant.granted_at <= @now }
   claim every run in @sessions.runs { run.is_current(@now) }
+  claim every pub method { identical(@catalog, old @catalog) and @limits == old @limits }
   // A minute that has counted against a purchase stays there.
   claim every pub method {
     every position, was in old @ledger.grants {
@@ -80,6 +81,7 @@ spec fn Library.minutes_at_stake(self) -> Int {
 
 // Lets time pass with no event, and counts what is played meanwhile.
 pub fn Library.advance(edit self, to: Moment) {
+  claim fails == (to < old @now)
   claim if fails { identical(self, old self) } else { @now == to }
   claim only_gained_minutes(@ledger, old @ledger)
   claim @minutes_at_stake() <= (old self).minutes_at_stake()
@@ -93,6 +95,10 @@ fn Library.play_stretch(edit self, to: Moment) {
   claim old @now < @now <= to
   claim only_gained_minutes(@ledger, old @ledger)
   claim @minutes_at_stake() <= (old self).minutes_at_stake()
+
+  // Each minute of each running game counts against at most one purchase.
+  claim @ledger.minutes_counted() - (old @ledger).minutes_counted()
+    <= (old @sessions).runs.size * minutes_between(old @now, @now)
 
   stretch = next_stretch(@sessions.runs, @ledger, @limits, @now, to)
   minutes = minutes_between(@now, stretch.until)
@@ -109,6 +115,7 @@ fn Library.play_stretch(edit self, to: Moment) {
 
 // Moves on to the event's time, and applies it.
 pub fn Library.record(edit self, event: Event) {
+  claim succeeds == (old self).makes_sense(event)
   claim if fails { identical(self, old self) }
 
   // No event drops or rewrites a grant, and only a reversal that names a grant reverses it.
@@ -146,6 +153,19 @@ pub fn Library.record(edit self, event: Event) {
     :play(session) => @start_session(session)
     :reversal(reversal) => @reverse_grant(reversal.grant, reversal.at)
   }
+}
+
+spec fn Library.makes_sense(self, event: Event) -> Bool {
+  @now <= event.at() and match event {
+    :purchase(e) | :gift(e) => @can_grant(e.id, e.product)
+    :subscription(e) | :free_weekend(e) => @can_grant(e.id, e.product)
+    :play(session) => @catalog.has_title(session.title)
+    :reversal(reversal) => any grant in @ledger.grants { grant.id == reversal.grant }
+  }
+}
+
+spec fn Library.can_grant(self, id: Str, product: Str) -> Bool {
+  @catalog.titles_in(product) is not none and every grant in @ledger.grants { grant.id != id }
 }
 
 spec fn Library.is_one_grant(self, added: [Grant], id: Str, ground: Ground, product: Str) -> Bool {
