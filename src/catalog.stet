@@ -19,6 +19,14 @@ fn Product.id(self) -> Str {
   }
 }
 
+spec fn Product.includes(self, title: Str) -> Bool {
+  match self {
+    :game(game) => game.id == title
+    :add_on(add_on) => add_on.id == title
+    :bundle(bundle) => any member in bundle.titles { member == title }
+  }
+}
+
 pub type CatalogError =
   | listed_twice(product: Text)
   | base_is_not_a_game(add_on: Text, base: Text)
@@ -36,17 +44,72 @@ pub CatalogError is Shown {
 }
 
 pub type Catalog { products: Map<Text, Product> }
+  claim every id, product in @products { product.id() == id }
+  // An add-on's base is a game, so it never needs a base of its own.
+  claim every _, product in @products {
+    if product is :add_on(add_on) { @products.get(add_on.base) is some(:game(_)) }
+  }
 
 // The products may come in any order.
 pub fn Catalog.new(products: [Product]) -> Catalog {
+  claim succeeds == is_consistent(products)
+
+  // Every lookup answers as the storefront's list does.
+  claim if succeeds {
+    every id: Text {
+      result.has_product(id) == (any product in products { product.id() == id })
+        and result.has_title(id) == lists_title(products, id)
+    }
+  }
+
+  claim if succeeds {
+    every title: Text, base: Text {
+      (result.base_of(title) == base) == any product in products {
+        product is :add_on(add_on) and add_on.id == title and add_on.base == base
+      }
+    }
+  }
+
+  claim if succeeds {
+    every id: Text, title: Text {
+      result.includes(id, title)
+        == any product in products { product.id() == id and product.includes(title) }
+    }
+  }
+
   var by_id = Map<Text, Product>()
-  for product in products {
+  for done, product in products {
+    invariant every i in 0..done, j in 0..i { products[j].id() != products[i].id() }
+    invariant every position in 0..done { by_id.get(products[position].id()) == products[position] }
+
+    invariant every id, listed in by_id {
+      listed.id() == id and any position in 0..done { products[position] == listed }
+    }
+
     if by_id.has(product.id()) { fail CatalogError.listed_twice(product.id()) }
     by_id[product.id()] = product
   }
 
+  prove every id: Text {
+    lists_title(products, id) == (by_id.get(id) is some(:game(_) | :add_on(_)))
+  }
+
   for product in products { check_links(product, by_id) }
   Catalog { products: by_id }
+}
+
+spec fn is_consistent(products: [Product]) -> Bool {
+  every position, product in products {
+    (every earlier in 0..position { products[earlier].id() != product.id() }) and match product {
+      :game(_) => true
+      :add_on(add_on) => any base in products { base is :game(game) and game.id == add_on.base }
+      :bundle(bundle) => every member in bundle.titles { lists_title(products, member) }
+    }
+  }
+}
+
+spec fn lists_title(products: [Product], id: Str) -> Bool {
+  any product in products { product.id() == id and product is not :bundle(_) }
 }
 
 fn check_links(product: Product, by_id: Map<Text, Product>) {
@@ -63,6 +126,13 @@ fn check_links(product: Product, by_id: Map<Text, Product>) {
   }
 }
 
+pub spec fn Catalog.has_product(self, id: Str) -> Bool { @products.has(id) }
+
+// Whether a grant of this product gives this title.
+pub spec fn Catalog.includes(self, product: Str, title: Str) -> Bool {
+  @products.get(product) is some(listed) and listed.includes(title)
+}
+
 pub fn Catalog.has_title(self, id: Str) -> Bool { @products.get(id) is some(:game(_) | :add_on(_)) }
 
 // Returns none for anything but an add-on.
@@ -72,6 +142,11 @@ pub fn Catalog.base_of(self, title: Str) -> Str? {
 
 // Returns the titles that a grant of this product gives, or none if it isn't listed.
 pub fn Catalog.titles_in(self, product: Str) -> Set<Text>? {
+  claim (result is not none) == @has_product(product)
+  claim if result is some(given) {
+    every title: Text { given.has(title) == @includes(product, title) }
+  }
+
   var titles = Set<Text>()
   match try @products.get(product) {
     :game(_) | :add_on(_) => titles.add(product)

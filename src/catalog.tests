@@ -38,3 +38,9 @@ test "a bundle holds only titles" {
   expect Catalog.new([bundle("pack", ["missing"])]) fails :member_is_not_a_title("pack", "missing")
   expect Catalog.new([bundle("pack", ["pack"])]) fails :member_is_not_a_title("pack", "pack")
 }
+
+test "a broken link is reported by name" {
+  expect "{CatalogError.base_is_not_a_game("a", "b")}" == "a needs b, which isn't a listed game"
+  expect "{CatalogError.member_is_not_a_title("a", "b")}"
+    == "a holds b, which isn't a listed game or add-on"
+}
