@@ -32,6 +32,8 @@ answers are in src/playtime.stet.
 - The one catalog applies to the whole history, so a bundle or a subscription whose titles change
   needs a new product id.
 - A subscription's renewal is a new grant, with an id of its own.
+- A refund that's refused is given the first reason that applies: it's already reversed, it isn't a
+  purchase, its window has closed, or it has been played for too long.
 - A reversal takes effect whatever the refund limits say, and a second one of the same grant does
   nothing.
 - Events of one instant keep the history's order, except that reversals go last.

@@ -234,6 +234,20 @@ pub fn Library.refund_refusal(self, id: Str) -> Refusal? {
     }
   }
 
+  // The reason that's given is the first one that applies.
+  claim every grant in @ledger.grants {
+    if succeeds and grant.id == id and result is some(reason) {
+      stands = grant.ground is :purchase and not grant.is_reversed
+      is_late = @now.micros() >= grant.granted_at.micros() + @limits.days * 24h.micros()
+      match reason {
+        :already_reversed => grant.is_reversed
+        :not_a_purchase => not grant.is_reversed and grant.ground is not :purchase
+        :too_late => stands and is_late
+        :played_too_long => stands and not is_late and grant.minutes_counted > @limits.minutes
+      }
+    }
+  }
+
   position = @ledger.position_of(id) else fail UnknownGrant { id }
   @limits.refusal(@ledger.grants[position], @now)
 }

@@ -5,7 +5,7 @@ import ./catalog { Id }
 import ./fixtures { sample_catalog }
 import ./history { Event, LastingGrant, Reversal, Session, TimedGrant }
 import ./library { Loss, replay }
-import ./refunds { Limits }
+import ./refunds { Limits, Refusal }
 
 table Title | id: Id   | game: Str {
   harbor    | "harbor" | "harbor"
@@ -75,6 +75,21 @@ fn Story.is_refundable(self, number: Int, counted: [Int], now: Int) -> Bool {
     and grant.stands(now)
     and now < grant.at.seconds() + day
     and counted[number] <= @allowance
+}
+
+// Every reason that applies, in the order of NOTES.md.
+fn Story.refusals(self, number: Int, counted: [Int], now: Int) -> List<Refusal> {
+  grant = @grants[number]
+  age = now - grant.at.seconds()
+  var reasons = List<Refusal>()
+  if grant.reversed_after is some(delay) and age >= delay.seconds() {
+    reasons.push(:already_reversed)
+  }
+
+  if grant.kind is not :purchase { reasons.push(:not_a_purchase) }
+  if age >= day { reasons.push(:too_late) }
+  if counted[number] > @allowance { reasons.push(:played_too_long) }
+  reasons
 }
 
 fn Story.purchase_for(self, title: Str, now: Int) -> Int? {
@@ -153,6 +168,7 @@ fn expect_agreement(story: Story, now: Int) {
     position = library.ledger.position_of(id) else continue
     expect library.ledger.grants[position].minutes_counted == counted[number]
     expect (library.refund_refusal(id) is none) == story.is_refundable(number, counted, now)
+    expect library.refund_refusal(id) == story.refusals(number, counted, now).first()
 
     changes = Title.all.map(title => Loss {
       title: title.id,

@@ -13,7 +13,14 @@ pub table Refusal  | reason: Str {
 }
 
 // The first moment at which it's too late.
-pub fn Limits.deadline(self, grant: Grant) -> Moment { grant.granted_at + 24h * @days }
+pub fn Limits.deadline(self, grant: Grant) -> Moment {
+  // The deadline that a player is shown is the one that's enforced, if a Moment can hold it.
+  claim every end: Moment {
+    if end.micros() == grant.granted_at.micros() + @days * 24h.micros() { result == end }
+  }
+
+  grant.granted_at + 24h * @days
+}
 
 // Returns none if the grant can be refunded.
 pub fn Limits.refusal(self, grant: Grant, now: Moment) -> Refusal? {
