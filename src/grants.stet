@@ -53,6 +53,11 @@ pub type Ledger {
     is_listed(@by_title, title, position)
       == (position < @grants.size and @grants[position].titles.has(title))
   }
+  claim every _, positions in @by_title { not positions.is_empty() and is_rising(positions) }
+
+spec fn is_rising(positions: [Size]) -> Bool {
+  every i in 0..positions.size, j in 0..i { positions[j] < positions[i] }
+}
 
 spec fn is_listed(by_title: Map<Text, List<Size>>, title: Str, position: Size) -> Bool {
   by_title.get(title) is some(positions) and positions.has(position)
@@ -76,6 +81,11 @@ pub fn Ledger.position_of(self, id: Str) -> Size? {
 // Every title that was ever granted, in the order of their ids.
 pub fn Ledger.titles(self) -> List<Text> {
   claim every grant in @grants, title in grant.titles { result.has(title) }
+  claim every title in result {
+    any grant in @grants { grant.titles.has(title) }
+  }
+
+  claim every i in 0..result.size, j in 0..i { result[j] < result[i] }
 
   @by_title.keys().sorted()
 }
@@ -90,12 +100,35 @@ pub fn Ledger.surviving(self, title: Str, now: Moment) -> List<Size> {
     if gives(grant, title, now) { result.has(position) }
   }
 
+  claim is_rising(result)
+
   positions = @by_title.get(title) else return []
   positions.filter(position => @grants[position].survives(now))
 }
 
 pub spec fn gives(grant: Grant, title: Str, now: Moment) -> Bool {
   grant.titles.has(title) and grant.survives(now)
+}
+
+// The positions that `Ledger.surviving` returns pick out the same grants that a filter would.
+pub proof fn picks_survivors(grants: [Grant], positions: [Size], title: Str, now: Moment) {
+  require is_rising(positions)
+  require every position in positions {
+    position < grants.size and gives(grants[position], title, now)
+  }
+
+  require every position, grant in grants {
+    if gives(grant, title, now) { positions.has(position) }
+  }
+
+  spec survivors = grants.filter(grant => gives(grant, title, now))
+  claim survivors.size == positions.size
+    and every i, position in positions { identical(survivors[i], grants[position]) }
+
+  if grants.last() is some(last) {
+    rest = if gives(last, title, now) { positions[..positions.size - 1] } else { positions }
+    picks_survivors(grants[..grants.size - 1], rest, title, now)
+  }
 }
 
 pub fn Ledger.owns(self, title: Str, now: Moment) -> Bool {
@@ -115,6 +148,8 @@ pub fn Ledger.add(edit self, take grant: Grant) {
         == (is_listed(old @by_title, key, listed)
           or (listed == position and grant.titles.has(key) and not _rest.has(key)))
     }
+
+    invariant every _, positions in @by_title { is_rising(positions) }
 
     @by_title.get_or_insert(title, []).push(position)
   }

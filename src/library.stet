@@ -2,7 +2,9 @@
 // ask it questions. Its answers are for the moment `now`.
 import ./access { Access, access_to }
 import ./catalog { Catalog }
-import ./grants { Grant, Ground, Ledger, gives, has_same_terms, only_gained_minutes }
+import ./grants {
+  Grant, Ground, Ledger, gives, has_same_terms, only_gained_minutes, picks_survivors,
+}
 import ./history { Event, Session, events_through }
 import ./playtime { next_stretch }
 import ./refunds { Limits, Refusal }
@@ -16,6 +18,9 @@ pub type Library {
   sessions: Sessions,
 }
   claim every grant in @ledger.grants { grant.granted_at <= @now }
+  claim every position, grant in @ledger.grants {
+    every older in 0..position { @ledger.grants[older].granted_at <= grant.granted_at }
+  }
   claim every run in @sessions.runs { run.is_current(@now) }
   claim every pub method { identical(@catalog, old @catalog) and @limits == old @limits }
   // A minute that has counted against a purchase stays there.
@@ -214,8 +219,13 @@ pub fn Library.access(self, title: Str) -> Access {
 
 // Every grant by which the player still holds this title, oldest first.
 pub fn Library.grants_for(self, title: Str) -> List<read Grant> {
+  claim result == @ledger.grants.filter(grant => gives(grant, title, @now))
+
+  positions = @ledger.surviving(title, @now)
+  proof picks_survivors(@ledger.grants, positions, title, @now)
+
   var grants = List<read Grant>()
-  for position in @ledger.surviving(title, @now) { grants.push(@ledger.grants[position]) }
+  for position in positions { grants.push(@ledger.grants[position]) }
   grants
 }
 

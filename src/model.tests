@@ -159,7 +159,12 @@ fn Story.history(self) -> List<Event> {
 fn expect_agreement(story: Story, now: Int) {
   limits = Limits { days: 1, minutes: story.allowance }
   library = replay(sample_catalog(), limits, story.history(), moment(now))
-  for title in Title.all { expect library.access(title.id) == story.access(title, now) }
+  for title in Title.all {
+    expect library.access(title.id) == story.access(title, now)
+
+    grounds = story.grounds(title.id, now).sorted_by(number => story.grants[number].at.seconds())
+    expect library.grants_for(title.id).map(grant => grant.id) == grounds.map(grant_id)
+  }
 
   counted = story.counted(now)
   for number, grant in story.grants {
