@@ -40,6 +40,12 @@ pub spec fn has_same_terms(a: Grant, b: Grant) -> Bool {
   identical(a, Grant { ..b, is_reversed: a.is_reversed, minutes_counted: a.minutes_counted })
 }
 
+pub spec fn match_but_for_minutes(a: [Grant], b: [Grant]) -> Bool {
+  a.size == b.size and every position, grant in a {
+    has_same_terms(grant, b[position]) and grant.is_reversed == b[position].is_reversed
+  }
+}
+
 // A grant's position in `grants` never changes, and older grants come first.
 pub type Ledger {
   pub readonly grants: List<Grant> = [],

@@ -42,8 +42,14 @@ pub spec fn Event.minutes_played(self) -> Int {
 // names.
 pub fn events_through(history: [Event], cutoff: Moment) -> List<Event> {
   claim is_permutation(result, history.filter(event => event.at() <= cutoff))
+  claim every i in 0..result.size, j in 0..i { not comes_before(result[i], result[j]) }
+  claim keeps_ties(result, history.filter(event => event.at() <= cutoff), comes_before)
 
   var events = history.filter(event => event.at() <= cutoff)
   events.sort_by(event => (event.at(), event is :reversal(_)))
   events
+}
+
+pub spec fn comes_before(a: Event, b: Event) -> Bool {
+  a.at() < b.at() or (a.at() == b.at() and a is not :reversal(_) and b is :reversal(_))
 }

@@ -2,8 +2,10 @@
 // ask it questions. Its answers are for the moment `now`.
 import ./access { Access, access_to }
 import ./catalog { Catalog }
+import ./expected
 import ./grants {
-  Grant, Ground, Ledger, gives, has_same_terms, only_gained_minutes, picks_survivors,
+  Grant, Ground, Ledger, gives, has_same_terms, match_but_for_minutes, only_gained_minutes,
+  picks_survivors,
 }
 import ./history { Event, Session, events_through }
 import ./playtime { next_stretch }
@@ -58,6 +60,14 @@ pub HistoryError is Shown {
 // The library as it stood at `at`. The history may be in any order, and its later events are left
 // out.
 pub fn replay(take catalog: Catalog, limits: Limits, history: [Event], at: Moment) -> Library {
+  // It answers for the moment that was asked about, with every event up to then and no other.
+  claim if succeeds {
+    result.now == at
+      and identical(result.catalog, old catalog)
+      and result.limits == limits
+      and result.reflects(events_through(history, at))
+  }
+
   // All the purchases together are never charged for more minutes than were played.
   claim if succeeds {
     result.ledger.minutes_counted() <= history.sum(event => event.minutes_played())
@@ -66,6 +76,7 @@ pub fn replay(take catalog: Catalog, limits: Limits, history: [Event], at: Momen
   events = events_through(history, at)
   var library = Library.new(catalog, limits, events.first()?.at() else at)
   for done, event in events {
+    invariant library.reflects(events[..done])
     invariant library.minutes_at_stake() <= events[..done].sum(past => past.minutes_played())
 
     library.record(event)
@@ -76,7 +87,23 @@ pub fn replay(take catalog: Catalog, limits: Limits, history: [Event], at: Momen
 }
 
 pub fn Library.new(take catalog: Catalog, limits: Limits, now: Moment) -> Library {
+  claim result.reflects([])
+
   Library { catalog, limits, now, ledger: Ledger.new(), sessions: Sessions.new() }
+}
+
+// Whether the library holds just what these events should have left in it by now.
+spec fn Library.reflects(self, past: [Event]) -> Bool {
+  (every event in past { event.at() <= @now }) and @has_grants_of(past)
+}
+
+spec fn Library.has_grants_of(self, past: [Event]) -> Bool {
+  match_but_for_minutes(@ledger.grants, expected.grants_after(past, @catalog))
+    and every event in past {
+      if event is :reversal(reversal) {
+        any grant in @ledger.grants { grant.id == reversal.grant }
+      }
+    }
 }
 
 // The most that could ever be counted, if no other session began.
@@ -90,6 +117,9 @@ pub fn Library.advance(edit self, to: Moment) {
   claim if fails { identical(self, old self) } else { @now == to }
   claim only_gained_minutes(@ledger, old @ledger)
   claim @minutes_at_stake() <= (old self).minutes_at_stake()
+  claim every past: List<Event> {
+    if (old self).reflects(past) { @reflects(past) }
+  }
 
   if to < @now { fail HistoryError.out_of_order(to) }
   while @now < to { @play_stretch(to) }
@@ -147,6 +177,9 @@ pub fn Library.record(edit self, event: Event) {
 
   claim if succeeds { @now == event.at() }
   claim @minutes_at_stake() <= (old self).minutes_at_stake() + event.minutes_played()
+  claim every past: List<Event> {
+    if succeeds and (old self).reflects(past) { @reflects(past + [event]) }
+  }
 
   match event {
     :purchase(grant) => @add_grant(grant.id, :purchase, grant.product, grant.at)
@@ -176,7 +209,7 @@ spec fn Library.can_grant(self, id: Str, product: Str) -> Bool {
 spec fn Library.is_one_grant(self, added: [Grant], id: Str, ground: Ground, product: Str) -> Bool {
   added is [grant]
     and @catalog.titles_in(product) is some(titles)
-    and grant == Grant { id, ground, product, titles, granted_at: @now }
+    and identical(grant, Grant { id, ground, product, titles, granted_at: @now })
 }
 
 fn Library.add_grant(edit self, id: Str, ground: Ground, product: Str, at: Moment) {
