@@ -5,6 +5,40 @@ import ./catalog { Catalog }
 import ./grants { Grant, Ground }
 import ./history { Event }
 
+pub spec fn is_valid(events: [Event], catalog: Catalog) -> Bool {
+  every position in 0..events.size { makes_sense(events, position, catalog) }
+}
+
+// A grant needs a listed product and an id of its own, play a listed title, and a reversal an
+// earlier grant.
+pub spec fn makes_sense(events: [Event], position: Int, catalog: Catalog) -> Bool {
+  require 0 <= position < events.size
+
+  earlier = events[..position]
+  match events[position] {
+    :purchase(e) | :gift(e) => catalog.has_product(e.product) and not is_granted(earlier, e.id)
+    :subscription(e) | :free_weekend(e) =>
+      catalog.has_product(e.product) and not is_granted(earlier, e.id)
+    :play(session) => catalog.has_title(session.title)
+    :reversal(reversal) => is_granted(earlier, reversal.grant)
+  }
+}
+
+pub spec fn is_granted(events: [Event], id: Str) -> Bool {
+  any event in events { terms_of(event) is some(terms) and terms.id == id }
+}
+
+// Unlike the rest, this takes a whole history, in any order.
+pub spec fn is_owned(title: Str, history: [Event], catalog: Catalog, now: Moment) -> Bool {
+  past = history.filter(event => event.at() <= now)
+  any event in past {
+    terms_of(event) is some(terms)
+      and catalog.includes(terms.product, title)
+      and not (terms.ground.end() is some(end) and end <= now)
+      and not is_reversed(past, terms.id)
+  }
+}
+
 // One grant for each event that makes one. Their minutes are left at 0.
 pub spec fn grants_after(events: [Event], catalog: Catalog) -> [Grant] {
   events
@@ -13,15 +47,20 @@ pub spec fn grants_after(events: [Event], catalog: Catalog) -> [Grant] {
 }
 
 pub spec fn grant_made_by(event: Event, catalog: Catalog) -> Grant? {
-  (id, ground, product) = match event {
-    :purchase(e) => (e.id, Ground.purchase, e.product)
-    :gift(e) => (e.id, Ground.gift, e.product)
-    :subscription(e) => (e.id, Ground.subscription(e.until), e.product)
-    :free_weekend(e) => (e.id, Ground.free_weekend(e.until), e.product)
-    :play(_) | :reversal(_) => return none
-  }
-
+  Terms { id, ground, product } = try terms_of(event)
   Grant { id, ground, product, titles: try catalog.titles_in(product), granted_at: event.at() }
+}
+
+pub data Terms { id: Text, ground: Ground, product: Text }
+
+pub spec fn terms_of(event: Event) -> Terms? {
+  match event {
+    :purchase(e) => Terms { id: e.id, ground: :purchase, product: e.product }
+    :gift(e) => Terms { id: e.id, ground: :gift, product: e.product }
+    :subscription(e) => Terms { id: e.id, ground: :subscription(e.until), product: e.product }
+    :free_weekend(e) => Terms { id: e.id, ground: :free_weekend(e.until), product: e.product }
+    :play(_) | :reversal(_) => none
+  }
 }
 
 pub spec fn is_reversed(events: [Event], id: Str) -> Bool {

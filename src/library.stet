@@ -1,5 +1,7 @@
 // One player's game library. Build it with `replay`, or an event at a time with `record`, and then
 // ask it questions. Its answers are for the moment `now`.
+part proofs/library
+
 import ./access { Access, access_to }
 import ./catalog { Catalog }
 import ./expected
@@ -60,12 +62,21 @@ pub HistoryError is Shown {
 // The library as it stood at `at`. The history may be in any order, and its later events are left
 // out.
 pub fn replay(take catalog: Catalog, limits: Limits, history: [Event], at: Moment) -> Library {
+  claim succeeds == expected.is_valid(events_through(history, at), old catalog)
+
   // It answers for the moment that was asked about, with every event up to then and no other.
   claim if succeeds {
     result.now == at
       and identical(result.catalog, old catalog)
       and result.limits == limits
       and result.reflects(events_through(history, at))
+  }
+
+  // The player never loses a title that the history still gives, or keeps one that it doesn't.
+  claim if succeeds {
+    every title: Text {
+      result.has_grant_for(title) == expected.is_owned(title, history, old catalog, at)
+    }
   }
 
   // All the purchases together are never charged for more minutes than were played.
@@ -77,12 +88,21 @@ pub fn replay(take catalog: Catalog, limits: Limits, history: [Event], at: Momen
   var library = Library.new(catalog, limits, events.first()?.at() else at)
   for done, event in events {
     invariant library.reflects(events[..done])
+    invariant library.now <= at and every later in events[done..] { library.now <= later.at() }
+    invariant every position in 0..done { expected.makes_sense(events, position, library.catalog) }
     invariant library.minutes_at_stake() <= events[..done].sum(past => past.minutes_played())
 
+    proof next_event_is_judged_alike(library, events, done)
     library.record(event)
   }
 
   library.advance(at)
+  prove every title: Text {
+    library.has_grant_for(title) == expected.is_owned(title, history, library.catalog, at)
+  } by {
+    owns_what_history_gives(library, history, events, title)
+  }
+
   library
 }
 
@@ -99,6 +119,9 @@ spec fn Library.reflects(self, past: [Event]) -> Bool {
 
 spec fn Library.has_grants_of(self, past: [Event]) -> Bool {
   match_but_for_minutes(@ledger.grants, expected.grants_after(past, @catalog))
+    and (every event in past {
+      expected.terms_of(event) is none or expected.grant_made_by(event, @catalog) is not none
+    })
     and every event in past {
       if event is :reversal(reversal) {
         any grant in @ledger.grants { grant.id == reversal.grant }
@@ -203,7 +226,7 @@ spec fn Library.makes_sense(self, event: Event) -> Bool {
 }
 
 spec fn Library.can_grant(self, id: Str, product: Str) -> Bool {
-  @catalog.titles_in(product) is not none and every grant in @ledger.grants { grant.id != id }
+  @catalog.has_product(product) and every grant in @ledger.grants { grant.id != id }
 }
 
 spec fn Library.is_one_grant(self, added: [Grant], id: Str, ground: Ground, product: Str) -> Bool {
