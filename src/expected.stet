@@ -2,8 +2,9 @@
 // never run, and it has no indexes or running state. Each `events` is in the order that they
 // happened.
 import ./catalog { Catalog }
-import ./grants { Grant, Ground }
+import ./grants { Grant, Ground, gives }
 import ./history { Event }
+import ./refunds { Limits }
 
 pub spec fn is_valid(events: [Event], catalog: Catalog) -> Bool {
   every position in 0..events.size { makes_sense(events, position, catalog) }
@@ -65,4 +66,42 @@ pub spec fn terms_of(event: Event) -> Terms? {
 
 pub spec fn is_reversed(events: [Event], id: Str) -> Bool {
   any event in events { event is :reversal(reversal) and reversal.grant == id }
+}
+
+// What the player holds at one instant. `counted` has the minutes of each grant so far, and leaves
+// off the newest grants if they have none.
+pub spec data Holdings { grants: List<Grant>, counted: List<Int>, limits: Limits, now: Moment }
+
+// The position of the one grant that pays for a minute of `game`, played with these add-ons.
+pub spec fn Holdings.payer(self, game: Str, add_ons: [Text]) -> Int? {
+  if not any grant in @grants { gives(grant, game, @now) } { return none }
+  @add_on_payer(add_ons) else @needed_purchase(game)
+}
+
+pub spec fn Holdings.add_on_payer(self, add_ons: [Text]) -> Int? {
+  claim if result is some(chosen) { @can_pay_for_any(chosen, add_ons) }
+  claim every position in 0..@grants.size {
+    if @can_pay_for_any(position, add_ons) { result is some(chosen) and chosen <= position }
+  }
+
+  range_list(0, @grants.size).find_where(position => @can_pay_for_any(position, add_ons))
+}
+
+pub spec fn Holdings.can_pay_for_any(self, position: Int, add_ons: [Text]) -> Bool {
+  @is_within_limits(position) and any add_on in add_ons { @needed_purchase(add_on) == position }
+}
+
+// The oldest surviving grant of a title, if all of them are purchases.
+pub spec fn Holdings.needed_purchase(self, title: Str) -> Int? {
+  if any grant in @grants { gives(grant, title, @now) and grant.ground is not :purchase } {
+    return none
+  }
+
+  @grants.find_where(grant => gives(grant, title, @now))
+}
+
+pub spec fn Holdings.is_within_limits(self, position: Int) -> Bool {
+  @grants.get(position) is some(grant)
+    and @now.micros() < grant.granted_at.micros() + @limits.days * 24h.micros()
+    and (@counted.get(position) else 0) <= @limits.minutes
 }
