@@ -36,6 +36,8 @@ pub fn Grant.survives(self, now: Moment) -> Bool {
   not @is_reversed and not has_ended
 }
 
+pub spec fn Grant.is_standing_purchase(self) -> Bool { @ground is :purchase and not @is_reversed }
+
 pub spec fn has_same_terms(a: Grant, b: Grant) -> Bool {
   identical(a, Grant { ..b, is_reversed: a.is_reversed, minutes_counted: a.minutes_counted })
 }
@@ -178,6 +180,7 @@ pub spec fn only_gained_minutes(later: Ledger, earlier: Ledger) -> Bool {
     has_same_terms(grant, was)
       and grant.is_reversed == was.is_reversed
       and grant.minutes_counted >= was.minutes_counted
+      and (grant.minutes_counted == was.minutes_counted or was.is_standing_purchase())
   }
 }
 

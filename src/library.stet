@@ -4,15 +4,15 @@ part proofs/library
 
 import ./access { Access, access_to }
 import ./catalog { Catalog }
-import ./expected
+import ./expected { Holdings }
 import ./grants {
   Grant, Ground, Ledger, gives, has_same_terms, match_but_for_minutes, only_gained_minutes,
   picks_survivors,
 }
 import ./history { Event, Session, events_through }
-import ./playtime { next_stretch }
+import ./playtime { holdings_in, next_stretch }
 import ./refunds { Limits, Refusal }
-import ./sessions { Sessions, each_run_plays, minutes_between, minutes_left }
+import ./sessions { Run, Sessions, each_run_plays, minutes_between, minutes_left }
 
 pub type Library {
   pub readonly catalog: Catalog,
@@ -31,6 +31,16 @@ pub type Library {
   claim every pub method {
     every position, was in old @ledger.grants {
       @ledger.grants.get(position) is some(grant) and grant.minutes_counted >= was.minutes_counted
+    }
+  }
+  // No minute ever counts against a gift, a subscription or a free weekend.
+  claim every grant in @ledger.grants { grant.ground is :purchase or grant.minutes_counted == 0 }
+  // A reversed grant never gains a minute, and never comes back.
+  claim every pub method {
+    every position, was in old @ledger.grants {
+      if was.is_reversed {
+        @ledger.grants.get(position) is some(grant) and identical(grant, was)
+      }
     }
   }
 
@@ -154,21 +164,47 @@ fn Library.play_stretch(edit self, to: Moment) {
   claim only_gained_minutes(@ledger, old @ledger)
   claim @minutes_at_stake() <= (old self).minutes_at_stake()
 
-  // Each minute of each running game counts against at most one purchase.
+  // Each running game's minutes go to its one payer, and no grant gains any others.
+  claim every position, was in old @ledger.grants {
+    @ledger.grants[position].minutes_counted - was.minutes_counted
+      == (old self).games_paid_by(position) * minutes_between(old @now, @now)
+  }
+
   claim @ledger.minutes_counted() - (old @ledger).minutes_counted()
     <= (old @sessions).runs.size * minutes_between(old @now, @now)
 
   stretch = next_stretch(@sessions.runs, @ledger, @limits, @now, to)
   minutes = minutes_between(@now, stretch.until)
   proof each_run_plays(@sessions.runs, @now, stretch.until)
+  prove every position in 0..@ledger.grants.size {
+    stretch.payers.count(each => each == position) == @games_paid_by(position)
+  } by {
+    payers_are_counted_by_game(
+      holdings_in(@ledger, @limits, @now),
+      @sessions.runs,
+      stretch.payers,
+      position,
+    )
+  }
+
   for done, payer in stretch.payers {
     invariant @ledger.minutes_counted() == (old @ledger).minutes_counted() + done * minutes
+    invariant only_gained_minutes(@ledger, old @ledger)
+    invariant every position, was in old @ledger.grants {
+      @ledger.grants[position].minutes_counted - was.minutes_counted
+        == stretch.payers[..done].count(each => each == position) * minutes
+    }
 
     @ledger.count_minutes(payer, minutes)
   }
 
   @sessions.drop_finished(stretch.until)
   @now = stretch.until
+}
+
+spec fn Library.games_paid_by(self, position: Int) -> Int {
+  holdings = holdings_in(@ledger, @limits, @now)
+  @sessions.runs.count(run => holdings.payer(run.game, run.add_ons.keys()) == position)
 }
 
 // Moves on to the event's time, and applies it.

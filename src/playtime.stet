@@ -33,6 +33,10 @@ pub fn next_stretch(
   claim result.payers.size <= runs.size
   claim result.payers
     == runs.filter_map(run => holdings_in(ledger, limits, now).payer(run.game, run.add_ons.keys()))
+  claim every position in result.payers {
+    ledger.grants.get(position) is some(grant) and grant.is_standing_purchase()
+  }
+
   claim now < result.until <= to and every run in runs { result.until <= run.until }
 
   payers = runs.filter_map(run => payer(run.game, run.add_ons.keys(), ledger, limits, now))

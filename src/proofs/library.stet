@@ -40,3 +40,20 @@ spec fn is_made_by(grant: Grant, event: Event, catalog: Catalog) -> Bool {
       grant.titles.has(title) == catalog.includes(terms.product, title)
     }
 }
+
+proof fn payers_are_counted_by_game(
+  holdings: Holdings,
+  runs: [Run],
+  payers: [Size],
+  position: Int,
+) {
+  require payers == runs.filter_map(run => holdings.payer(run.game, run.add_ons.keys()))
+  claim payers.count(each => each == position)
+    == runs.count(run => holdings.payer(run.game, run.add_ons.keys()) == position)
+
+  if runs.last() is some(last) {
+    is_free = holdings.payer(last.game, last.add_ons.keys()) is none
+    earlier = if is_free { payers } else { payers[..payers.size - 1] }
+    payers_are_counted_by_game(holdings, runs[..runs.size - 1], earlier, position)
+  }
+}
