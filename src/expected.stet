@@ -68,6 +68,22 @@ pub spec fn is_reversed(events: [Event], id: Str) -> Bool {
   any event in events { event is :reversal(reversal) and reversal.grant == id }
 }
 
+// `title` is the game itself, or one of its add-ons. A session of an add-on runs its game too.
+pub spec fn is_running(
+  game: Str,
+  title: Str,
+  events: [Event],
+  catalog: Catalog,
+  now: Moment,
+) -> Bool {
+  any event in events {
+    event is :play(session)
+      and game == (catalog.base_of(session.title) else session.title)
+      and (title == game or title == session.title)
+      and session.at <= now < session.at + 1m * session.minutes
+  }
+}
+
 // What the player holds at one instant. `counted` has the minutes of each grant so far, and leaves
 // off the newest grants if they have none.
 pub spec data Holdings { grants: List<Grant>, counted: List<Int>, limits: Limits, now: Moment }

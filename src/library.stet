@@ -124,7 +124,7 @@ pub fn Library.new(take catalog: Catalog, limits: Limits, now: Moment) -> Librar
 
 // Whether the library holds just what these events should have left in it by now.
 spec fn Library.reflects(self, past: [Event]) -> Bool {
-  (every event in past { event.at() <= @now }) and @has_grants_of(past)
+  (every event in past { event.at() <= @now }) and @has_grants_of(past) and @has_sessions_of(past)
 }
 
 spec fn Library.has_grants_of(self, past: [Event]) -> Bool {
@@ -137,6 +137,15 @@ spec fn Library.has_grants_of(self, past: [Event]) -> Bool {
         any grant in @ledger.grants { grant.id == reversal.grant }
       }
     }
+}
+
+spec fn Library.has_sessions_of(self, past: [Event]) -> Bool {
+  every game: Text, title: Text, instant: Moment {
+    if @now <= instant {
+      @sessions.is_running(game, title, instant)
+        == expected.is_running(game, title, past, @catalog, instant)
+    }
+  }
 }
 
 // The most that could ever be counted, if no other session began.
@@ -163,6 +172,10 @@ fn Library.play_stretch(edit self, to: Moment) {
   claim old @now < @now <= to
   claim only_gained_minutes(@ledger, old @ledger)
   claim @minutes_at_stake() <= (old self).minutes_at_stake()
+
+  claim every past: List<Event> {
+    if (old self).reflects(past) { @reflects(past) }
+  }
 
   // Each running game's minutes go to its one payer, and no grant gains any others.
   claim every position, was in old @ledger.grants {

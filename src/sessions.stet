@@ -8,6 +8,11 @@ pub spec fn Run.is_current(self, now: Moment) -> Bool {
   now < @until and every _, end in @add_ons { now < end }
 }
 
+// `title` is the game itself, or one of its add-ons.
+pub spec fn Run.is_running(self, title: Str, instant: Moment) -> Bool {
+  if title == @game { instant < @until } else { @add_ons.get(title) is some(end) and instant < end }
+}
+
 // Play is counted as the clock strikes each whole minute, from `start` up to but not including
 // `end`. So a session of n minutes counts n, whenever it starts and however it's cut up.
 pub fn minutes_between(start: Moment, end: Moment) -> Int {
@@ -22,8 +27,16 @@ pub fn minutes_between(start: Moment, end: Moment) -> Int {
 pub type Sessions { pub readonly runs: List<Run> }
   // No game is running twice.
   claim every i in 0..@runs.size, j in 0..i { @runs[i].game != @runs[j].game }
+  // An add-on never runs for longer than its game.
+  claim every run in @runs {
+    every add_on, end in run.add_ons { add_on != run.game and end <= run.until }
+  }
 
 pub fn Sessions.new() -> Sessions { Sessions { runs: [] } }
+
+pub spec fn Sessions.is_running(self, game: Str, title: Str, instant: Moment) -> Bool {
+  any run in @runs { run.game == game and run.is_running(title, instant) }
+}
 
 // The minutes that have been reported, but are still to be played at `now`.
 pub spec fn minutes_left(runs: [Run], now: Moment) -> Int {
@@ -45,6 +58,13 @@ pub fn Sessions.start(edit self, game: Str, title: Str, until: Moment) {
     minutes_left(@runs, now) <= minutes_left(old @runs, now) + max(0, minutes_between(now, until))
   }
 
+  // The title and its game run until then, and no other session is lengthened or cut short.
+  claim every any_game: Text, any_title: Text, instant: Moment {
+    @is_running(any_game, any_title, instant)
+      == ((old self).is_running(any_game, any_title, instant)
+        or (any_game == game and (any_title == game or any_title == title) and instant < until))
+  }
+
   position = @runs.find_where(run => run.game == game) else @runs.size
   if position == @runs.size { @runs.push(Run { game, until }) }
 
@@ -59,6 +79,11 @@ pub fn Sessions.start(edit self, game: Str, title: Str, until: Moment) {
 pub fn Sessions.drop_finished(edit self, now: Moment) {
   claim minutes_left(@runs, now) == minutes_left(old @runs, now)
   claim every run in @runs { run.is_current(now) }
+  claim every game: Text, title: Text, instant: Moment {
+    if now <= instant {
+      @is_running(game, title, instant) == (old self).is_running(game, title, instant)
+    }
+  }
 
   @runs.retain(run => now < run.until)
   for edit run in @runs { run.add_ons.retain((_, until) => now < until) }
