@@ -119,5 +119,7 @@ pub spec fn Holdings.needed_purchase(self, title: Str) -> Int? {
 pub spec fn Holdings.is_within_limits(self, position: Int) -> Bool {
   @grants.get(position) is some(grant)
     and @now.micros() < grant.granted_at.micros() + @limits.days * 24h.micros()
-    and (@counted.get(position) else 0) <= @limits.minutes
+    and @minutes_of(position) <= @limits.minutes
 }
+
+pub spec fn Holdings.minutes_of(self, position: Int) -> Int { @counted.get(position) else 0 }

@@ -1,9 +1,11 @@
 // Decides whose refund allowance a minute of play counts against. That purchase is the minute's
 // payer.
+part proofs/playtime
+
 import ./expected { Holdings }
-import ./grants { Ledger, gives }
+import ./grants { Grant, Ledger, gives }
 import ./refunds { Limits }
-import ./sessions { Run }
+import ./sessions { Run, is_whole_minute, minutes_between }
 
 // A span of time in which no payer changes, so that its minutes can all be counted at once.
 pub data Stretch {
@@ -18,6 +20,22 @@ pub spec fn holdings_in(ledger: Ledger, limits: Limits, now: Moment) -> Holdings
     limits,
     now,
   }
+}
+
+// Whether a minute that's struck at `instant` would get the payers that the stretch began with,
+// once its earlier minutes have been counted.
+pub spec fn Stretch.keeps_payers(self, runs: [Run], start: Holdings, instant: Moment) -> Bool {
+  every run in runs {
+    @holdings_at(start, instant).payer(run.game, run.add_ons.keys())
+      == start.payer(run.game, run.add_ons.keys())
+  }
+}
+
+pub spec fn Stretch.holdings_at(self, start: Holdings, instant: Moment) -> Holdings {
+  minutes = minutes_between(start.now, instant)
+  counted = range_list(0, start.grants.size)
+    .map(position => start.minutes_of(position) + @payers.count(each => each == position) * minutes)
+  Holdings { ..start, counted, now: instant }
 }
 
 // The stretch that begins at `now`. It ends by `to`, before which no event may happen.
@@ -38,19 +56,45 @@ pub fn next_stretch(
   }
 
   claim now < result.until <= to and every run in runs { result.until <= run.until }
+  claim every run in runs, _, end in run.add_ons { result.until <= end }
+
+  // Counting the stretch all at once charges what counting it a minute at a time would.
+  claim every instant: Moment {
+    if now <= instant < result.until and is_whole_minute(instant) {
+      result.keeps_payers(runs, holdings_in(ledger, limits, now), instant)
+    }
+  } by {
+    no_payer_changes(result, runs, holdings_in(ledger, limits, now), instant)
+  }
 
   payers = runs.filter_map(run => payer(run.game, run.add_ons.keys(), ledger, limits, now))
   var until = to
   for done, run in runs {
-    invariant now < until <= to and every earlier in runs[..done] { until <= earlier.until }
+    invariant now < until <= to
+      and every earlier in runs[..done] { run_lasts(earlier, ledger.grants, now, until) }
 
     until = first_expiry(run.game, ledger, now, min(until, run.until))
-    for add_on, end in run.add_ons { until = first_expiry(add_on, ledger, now, min(until, end)) }
+    spec latest = until
+    for add_on, end in run.add_ons {
+      invariant now < until <= latest
+      invariant every seen, stop in run.add_ons {
+        _rest.has(seen) or (until <= stop and grants_last(seen, ledger.grants, now, until))
+      }
+
+      until = first_expiry(add_on, ledger, now, min(until, end))
+    }
   }
 
   // An add-on's payer changes when it stops being refundable. At worst, all of the running games
   // are using up the same allowance.
-  for position in payers {
+  spec expiry = until
+  spec start = holdings_in(ledger, limits, now)
+  for done, position in payers {
+    invariant now < until <= expiry
+    invariant every earlier in payers[..done] {
+      allowance_lasts(earlier, start, payers.size, until)
+    }
+
     grant = ledger.grants[position]
     if limits.refusal(grant, now) is not none { continue }
     share = (limits.minutes - grant.minutes_counted) / payers.size
@@ -63,6 +107,7 @@ pub fn next_stretch(
 // When the next of a title's grants runs out, or `latest` if that's sooner.
 fn first_expiry(title: Str, ledger: Ledger, now: Moment, latest: Moment) -> Moment {
   claim result <= latest and (latest <= now or now < result)
+  claim grants_last(title, ledger.grants, now, result)
 
   ends = ledger.surviving(title, now).filter_map(position => ledger.grants[position].ground.end())
   min(ends.min() else latest, latest)

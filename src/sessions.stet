@@ -13,6 +13,8 @@ pub spec fn Run.is_running(self, title: Str, instant: Moment) -> Bool {
   if title == @game { instant < @until } else { @add_ons.get(title) is some(end) and instant < end }
 }
 
+pub spec fn is_whole_minute(instant: Moment) -> Bool { instant.micros() % 1m.micros() == 0 }
+
 // Play is counted as the clock strikes each whole minute, from `start` up to but not including
 // `end`. So a session of n minutes counts n, whenever it starts and however it's cut up.
 pub fn minutes_between(start: Moment, end: Moment) -> Int {
