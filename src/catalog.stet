@@ -126,6 +126,13 @@ fn check_links(product: Product, by_id: Map<Text, Product>) {
   }
 }
 
+pub spec fn Catalog.ids(self) -> [Text] {
+  claim every i in 0..result.size, j in 0..i { result[i] != result[j] }
+  claim every id: Text { result.has(id) == @has_product(id) }
+
+  @products.keys()
+}
+
 pub spec fn Catalog.has_product(self, id: Str) -> Bool { @products.has(id) }
 
 // Whether a grant of this product gives this title.

@@ -5,6 +5,7 @@ import ./catalog { Catalog }
 import ./grants { Grant, Ground, gives }
 import ./history { Event }
 import ./refunds { Limits }
+import ./sessions { is_whole_minute }
 
 pub spec fn is_valid(events: [Event], catalog: Catalog) -> Bool {
   every position in 0..events.size { makes_sense(events, position, catalog) }
@@ -82,6 +83,46 @@ pub spec fn is_running(
       and (title == game or title == session.title)
       and session.at <= now < session.at + 1m * session.minutes
   }
+}
+
+// The minutes that have counted against each grant before `end`, found by going through every
+// microsecond. It leaves off the grants that were made after the last whole minute.
+pub spec fn minutes_before(
+  end: Moment,
+  events: [Event],
+  catalog: Catalog,
+  limits: Limits,
+) -> [Int] {
+  decreases end.micros() - Int.min_value()
+
+  if not any event in events { event.at() < end } { return [] }
+  now = end - 1us
+  counted = minutes_before(now, events, catalog, limits)
+  if not is_whole_minute(now) { return counted }
+
+  past = events.filter(event => event.at() <= now)
+  count_minute(
+    Holdings { grants: grants_after(past, catalog), counted, limits, now },
+    past,
+    catalog,
+  )
+}
+
+// Each game has one payer at most, and a grant gains a minute for each game whose payer it is.
+pub spec fn count_minute(holdings: Holdings, past: [Event], catalog: Catalog) -> [Int] {
+  range_list(0, holdings.grants.size).map(position => {
+    games = catalog.ids().count(game => payer_for(game, holdings, past, catalog) == position)
+    holdings.minutes_of(position) + games
+  })
+}
+
+pub spec fn payer_for(game: Str, holdings: Holdings, past: [Event], catalog: Catalog) -> Int? {
+  if not is_running(game, game, past, catalog, holdings.now) { return none }
+  holdings.payer(game, running_add_ons(game, past, catalog, holdings.now))
+}
+
+pub spec fn running_add_ons(game: Str, past: [Event], catalog: Catalog, now: Moment) -> [Text] {
+  catalog.ids().filter(title => title != game and is_running(game, title, past, catalog, now))
 }
 
 // What the player holds at one instant. `counted` has the minutes of each grant so far, and leaves

@@ -1,6 +1,6 @@
 // One player's game library. Build it with `replay`, or an event at a time with `record`, and then
 // ask it questions. Its answers are for the moment `now`.
-part proofs/library
+part proofs/library, proofs/minutes
 
 import ./access { Access, access_to }
 import ./catalog { Catalog }
@@ -10,9 +10,9 @@ import ./grants {
   picks_survivors,
 }
 import ./history { Event, Session, events_through }
-import ./playtime { holdings_in, next_stretch }
+import ./playtime { Stretch, holdings_in, next_stretch, same_payer }
 import ./refunds { Limits, Refusal }
-import ./sessions { Run, Sessions, each_run_plays, minutes_between, minutes_left }
+import ./sessions { Run, Sessions, each_run_plays, is_whole_minute, minutes_between, minutes_left }
 
 pub type Library {
   pub readonly catalog: Catalog,
@@ -26,6 +26,10 @@ pub type Library {
     every older in 0..position { @ledger.grants[older].granted_at <= grant.granted_at }
   }
   claim every run in @sessions.runs { run.is_current(@now) }
+  claim every run in @sessions.runs {
+    @catalog.has_product(run.game)
+      and every add_on, _ in run.add_ons { @catalog.has_product(add_on) }
+  }
   claim every pub method { identical(@catalog, old @catalog) and @limits == old @limits }
   // A minute that has counted against a purchase stays there.
   claim every pub method {
@@ -124,7 +128,10 @@ pub fn Library.new(take catalog: Catalog, limits: Limits, now: Moment) -> Librar
 
 // Whether the library holds just what these events should have left in it by now.
 spec fn Library.reflects(self, past: [Event]) -> Bool {
-  (every event in past { event.at() <= @now }) and @has_grants_of(past) and @has_sessions_of(past)
+  (every event in past { event.at() <= @now })
+    and @has_grants_of(past)
+    and @has_sessions_of(past)
+    and @has_minutes_of(past)
 }
 
 spec fn Library.has_grants_of(self, past: [Event]) -> Bool {
@@ -145,6 +152,13 @@ spec fn Library.has_sessions_of(self, past: [Event]) -> Bool {
       @sessions.is_running(game, title, instant)
         == expected.is_running(game, title, past, @catalog, instant)
     }
+  }
+}
+
+spec fn Library.has_minutes_of(self, past: [Event]) -> Bool {
+  counted = expected.minutes_before(@now, past, @catalog, @limits)
+  counted.size <= @ledger.grants.size and every position, grant in @ledger.grants {
+    grant.minutes_counted == (counted.get(position) else 0)
   }
 }
 
@@ -200,6 +214,12 @@ fn Library.play_stretch(edit self, to: Moment) {
     )
   }
 
+  prove every past: List<Event> {
+    if @reflects(past) { @charges_evenly(past, stretch.until) }
+  } by {
+    stretch_charges_evenly(self, past, stretch, stretch.until)
+  }
+
   for done, payer in stretch.payers {
     invariant @ledger.minutes_counted() == (old @ledger).minutes_counted() + done * minutes
     invariant only_gained_minutes(@ledger, old @ledger)
@@ -251,6 +271,8 @@ pub fn Library.record(edit self, event: Event) {
   claim @minutes_at_stake() <= (old self).minutes_at_stake() + event.minutes_played()
   claim every past: List<Event> {
     if succeeds and (old self).reflects(past) { @reflects(past + [event]) }
+  } by {
+    earlier_minutes_stand(event.at(), past, event, @catalog, @limits)
   }
 
   match event {
