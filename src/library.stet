@@ -267,6 +267,13 @@ pub fn Library.record(edit self, event: Event) {
     }
   }
 
+  // A refund stops exactly what `losses_without` said, at that moment, that it would.
+  claim if succeeds and event is :reversal(reversal) and reversal.at == old @now {
+    every title: Text {
+      @access(title) == (old self).access_without(reversal.grant, title)
+    }
+  }
+
   claim if succeeds { @now == event.at() }
   claim @minutes_at_stake() <= (old self).minutes_at_stake() + event.minutes_played()
   claim every past: List<Event> {
@@ -410,13 +417,21 @@ pub fn Library.losses_without(self, id: Str) -> List<Loss> {
     }
   }
 
+  claim if succeeds {
+    every i in 0..result.size, j in 0..i { result[j].title < result[i].title }
+  }
+
   position = @ledger.position_of(id) else fail UnknownGrant { id }
   var remaining = copy @ledger
   remaining.mark_reversed(position)
   prove every title: Text { remaining.owns(title, @now) == @has_other_grant(id, title) }
 
   var losses = List<Loss>()
-  for title in @ledger.titles() {
+  titles = @ledger.titles()
+  for done, title in titles {
+    invariant every loss in losses, later in done..titles.size { loss.title < titles[later] }
+    invariant every i in 0..losses.size, j in 0..i { losses[j].title < losses[i].title }
+
     was = @access(title)
     becomes = access_to(title, @catalog, remaining, @now)
     if was != becomes { losses.push(Loss { title, was, becomes }) }
