@@ -76,6 +76,7 @@ pub HistoryError is Shown {
 // The library as it stood at `at`. The history may be in any order, and its later events are left
 // out.
 pub fn replay(take catalog: Catalog, limits: Limits, history: [Event], at: Moment) -> Library {
+  claim terminates
   claim succeeds == expected.is_valid(events_through(history, at), old catalog)
 
   // It answers for the moment that was asked about, with every event up to then and no other.
