@@ -11,6 +11,12 @@ test "a storefront has limits and a catalog" {
   }
 }
 
+test "a storefront can't have a field that the format doesn't" {
+  text = `{"refund_limits": {"days": 14, "minutes": 120}, "catalog": [{"type": "game", "id": "a"}]}`
+  field = each(`"catalog"`, `"minutes"`, `"id"`)
+  expect parse_storefront(text.replace(field, `"base": "a", ` + field)) fails json.Error { .. }
+}
+
 const sample_lines: List<Text> = [
   `{"type": "purchase", "at": "1970-01-01T00:01:00Z", "id": "p", "product": "a"}`,
   `{"type": "gift", "at": "1970-01-01T01:02:00+01:00", "id": "g", "product": "a"}`,

@@ -91,6 +91,42 @@ test "bad input is reported with the file's name" with scenarios {
   })
 }
 
+test "a history that makes no sense is told what's wrong" with scenarios {
+  with_tool(() => {
+    gift = `{"type": "gift", "at": "2027-01-01T00:00:00Z", "id": "g", "product": "kiln"}`
+    write_file("log", "{gift}\n{gift}")
+    expect owns("playable") == refused(1, "log: two grants have the id g")
+
+    write_file("log", gift.replace("kiln", "moon"))
+    expect owns("playable") == refused(1, "log: g grants moon, which isn't in the catalog")
+    expect owns("playable", at: "2026-12-31T23:59:59Z") == printed("Nothing has been granted.")
+
+    write_file(
+      "log",
+      `{"type": "play", "at": "2027-01-01T00:00:00Z", "title": "moon", "minutes": 1}`,
+    )
+    expect owns("playable")
+      == refused(1, "log: moon is played, but isn't a game or an add-on in the catalog")
+  })
+}
+
+test "a gift can't be refunded, but still has a preview" with scenarios {
+  with_tool(() => {
+    expect owns("what-if gift-1") == printed("""
+      gift-1 can't be refunded: it isn't a purchase.
+      TITLE          NOW       WITHOUT IT
+      harbor-storms  playable  not owned
+      """)
+  })
+}
+
+test "a deadline after the year 9999 is printed as the end of that year" with scenarios {
+  with_tool(() => {
+    write_file("store", storefront.replace("14", "{each(3_000_000, Int.max_value())}"))
+    expect owns("refundable").stdout.contains("yes, until 9999-12-31T23:59:59.999999999Z\n")
+  })
+}
+
 // Changes one byte of the history, or cuts it off there.
 test "a damaged history is answered or refused" (position: u16, new_byte: u8?) {
   var damaged = copy history.bytes

@@ -23,6 +23,10 @@ echo '{"type": "gift", "at": "2020-01-01T00:00:00Z", "id": "present", "product":
 expect_exit 0 "$PROGRAM" --storefront store --history log playable
 expect_text out 'kiln   playable  gift present'
 
+# Standard output is only open for reading, so the report can't be written.
+expect_exit 3 sh -c '"$PROGRAM" --storefront store --history log playable 1< log'
+expect_text err 'output was lost'
+
 echo 'not an event' >> log
 expect_exit 1 "$PROGRAM" --storefront store --history log playable
 expect_text err 'log: line 2'
