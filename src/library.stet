@@ -122,12 +122,14 @@ pub fn replay(take catalog: Catalog, limits: Limits, history: [Event], at: Momen
 }
 
 pub fn Library.new(take catalog: Catalog, limits: Limits, now: Moment) -> Library {
+  claim result.now == now and identical(result.catalog, old catalog) and result.limits == limits
   claim result.reflects([])
 
   Library { catalog, limits, now, ledger: Ledger.new(), sessions: Sessions.new() }
 }
 
-// Whether the library holds just what these events should have left in it by now.
+// Whether the library holds just what these events should have left in it by now. `new` makes this
+// true of no events, and `advance` and `record` keep it true of those that have been recorded.
 spec fn Library.reflects(self, past: [Event]) -> Bool {
   (every event in past { event.at() <= @now })
     and @has_grants_of(past)
@@ -135,6 +137,7 @@ spec fn Library.reflects(self, past: [Event]) -> Bool {
     and @has_minutes_of(past)
 }
 
+// The ledger has the expected grants, and no grant or reversal named something unknown.
 spec fn Library.has_grants_of(self, past: [Event]) -> Bool {
   match_but_for_minutes(@ledger.grants, expected.grants_after(past, @catalog))
     and (every event in past {
@@ -198,6 +201,7 @@ fn Library.play_stretch(edit self, to: Moment) {
       == (old self).games_paid_by(position) * minutes_between(old @now, @now)
   }
 
+  // Whatever the rule for choosing payers, they're charged no more than was played.
   claim @ledger.minutes_counted() - (old @ledger).minutes_counted()
     <= (old @sessions).runs.size * minutes_between(old @now, @now)
 
@@ -236,6 +240,7 @@ fn Library.play_stretch(edit self, to: Moment) {
   @now = stretch.until
 }
 
+// How many of the running games have this grant as their payer.
 spec fn Library.games_paid_by(self, position: Int) -> Int {
   holdings = holdings_in(@ledger, @limits, @now)
   @sessions.runs.count(run => holdings.payer(run.game, run.add_ons.keys()) == position)
