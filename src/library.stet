@@ -436,7 +436,6 @@ pub fn Library.losses_without(self, id: Str) -> List<Loss> {
   titles = @ledger.titles()
   for done, title in titles {
     invariant every loss in losses, later in done..titles.size { loss.title < titles[later] }
-    invariant every i in 0..losses.size, j in 0..i { losses[j].title < losses[i].title }
 
     was = @access(title)
     becomes = access_to(title, @catalog, remaining, @now)

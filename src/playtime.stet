@@ -143,7 +143,6 @@ fn payer(game: Str, add_ons: [Text], ledger: Ledger, limits: Limits, now: Moment
     }
   }
 
-  prove add_on_payer == holdings.add_on_payer(add_ons)
   add_on_payer else needed_purchase(game, ledger, now)
 }
 

@@ -15,13 +15,7 @@ proof fn earlier_minutes_stand(
   decreases end.micros() - Int.min_value()
 
   now = end - 1us
-  if now < end {
-    earlier_minutes_stand(now, past, next, catalog, limits)
-    prove identical(
-      (past + [next]).filter(event => event.at() <= now),
-      past.filter(event => event.at() <= now),
-    )
-  }
+  if now < end { earlier_minutes_stand(now, past, next, catalog, limits) }
 }
 
 // Whether each minute from now until `end` should be charged to the payers that there are now.
@@ -79,7 +73,6 @@ proof fn one_more_minute(
 
   start = holdings_in(library.ledger, library.limits, library.now)
   holdings = library.expected_holdings(past, now)
-  prove past.filter(event => event.at() <= now) == past
   prove expected.minutes_before(end, past, library.catalog, library.limits)
     == expected.count_minute(holdings, past, library.catalog)
   prove minutes_between(library.now, end) == minutes_between(library.now, now) + 1
@@ -95,12 +88,6 @@ proof fn one_more_minute(
       == library.sessions.is_running(game, game, now)
   }
 
-  prove every game in library.catalog.ids() {
-    expected.payer_for(game, holdings, past, library.catalog) is none
-      or any run in library.sessions.runs { run.game == game }
-  }
-
-  prove every run in library.sessions.runs { library.catalog.ids().has(run.game) }
   prove every position in 0..library.ledger.grants.size {
     library.catalog.ids()
         .count(game => expected.payer_for(game, holdings, past, library.catalog) == position)

@@ -62,11 +62,9 @@ proof fn stays_within_limits(stretch: Stretch, start: Holdings, position: Int, i
   require allowance_lasts(position, start, stretch.payers.size, stretch.until)
   claim stretch.holdings_at(start, instant).is_within_limits(position)
 
+  // No game has yet played more than an equal share of what was left of the allowance.
   left = start.limits.minutes - start.minutes_of(position)
-  minutes = minutes_between(start.now, instant)
-  prove 0 <= minutes <= left / stretch.payers.size
-  prove stretch.payers.size * minutes <= left
-  prove stretch.payers.count(each => each == position) * minutes <= stretch.payers.size * minutes
+  prove 0 <= minutes_between(start.now, instant) <= left / stretch.payers.size
 }
 
 // The payer depends only on who gives the running titles, and on who is within the limits. A
@@ -84,20 +82,12 @@ pub proof fn same_payer(a: Holdings, b: Holdings, game: Str, a_add_ons: [Text], 
 
   claim b.payer(game, b_add_ons) == a.payer(game, a_add_ons)
 
-  same_needed_purchase(a, b, game)
-  prove every add_on in a_add_ons { a.needed_purchase(add_on) == b.needed_purchase(add_on) } by {
-    same_needed_purchase(a, b, add_on)
-  }
+  prove every add_on in a_add_ons { a.needed_purchase(add_on) == b.needed_purchase(add_on) }
 
   prove if b.add_on_payer(b_add_ons) is some(position) { a.can_pay_for_any(position, a_add_ons) }
   prove if a.add_on_payer(a_add_ons) is some(position) and b.is_within_limits(position) {
     b.can_pay_for_any(position, b_add_ons)
   }
-}
-
-proof fn same_needed_purchase(a: Holdings, b: Holdings, title: Str) {
-  require give_alike(a, b, title)
-  claim a.needed_purchase(title) == b.needed_purchase(title)
 }
 
 pub spec fn give_alike(a: Holdings, b: Holdings, title: Str) -> Bool {
