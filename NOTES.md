@@ -2,13 +2,16 @@
 
 ## Open questions about the spec
 The spec says that a minute counts against at most one purchase, but not which. The first three
-answers are in src/playtime.stet.
+answers are in src/playtime.stet, and again in src/expected.stet and src/model.tests, which check it.
 
 - **Which purchase pays for a game that's held twice?** The oldest one that survives. None pays while
   a gift, a subscription or a free weekend covers the game, since the player didn't need to buy it.
 - **Does an add-on's minute count against the add-on or its game?** Against the add-on's purchase
   while that's refundable, and otherwise against the game's. If it never passed to the game, a player
-  could spend 100 hours in a cheap add-on, and then return the game as unplayed.
+  could spend 100 hours in a cheap add-on, and then return the game as unplayed. Of several running
+  add-ons, the oldest refundable purchase pays, even while another kind of grant covers the game.
+  The allowances add up, so a game with two bought add-ons can be played for three times the limit,
+  and all three can still be refunded.
 - **Is a minute with two different games running one minute played, or two?** Two, one for each game.
   Otherwise a game that's left idling would hide all other play. Sessions of one game and its add-ons
   that overlap count once.

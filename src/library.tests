@@ -103,6 +103,26 @@ test "an add-on can't hide play from its base game's allowance" {
   expect counted_at(1500, orders + [play(1430, "storms", minutes: 60)]) == [10, 50]
 }
 
+test "a bought add-on pays even while a gift covers its game" {
+  expect counted_at(99, [
+    gift(0, "present", "harbor"),
+    purchase(0, "add-on", "storms"),
+    play(0, "storms", minutes: 50),
+  ]) == [0, 50]
+}
+
+test "each bought add-on has an allowance of its own, on top of its game's" {
+  library = library_at(999, [
+    purchase(0, "game", "harbor"),
+    purchase(0, "first", "storms"),
+    purchase(0, "second", "reefs"),
+    play(0, "storms", minutes: 120),
+    play(120, "reefs", minutes: 120),
+    play(240, "harbor", minutes: 120),
+  ])
+  expect library.refund_refusal(each("game", "first", "second")) is none
+}
+
 test "an add-on's purchase takes over when its free weekend ends" {
   expect counted_at(99, [
     purchase(0, "game", "harbor"),
