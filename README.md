@@ -71,27 +71,53 @@ Build the catalog with `Catalog.new`, or read it and the history with [src/input
 
 ## What's proved
 
-These hold for every call of the library that returns.
+These hold for every call of the library that returns. The claims about a whole history compare the
+library with [src/expected.stet](src/expected.stet), which states the rules slowly and is never run.
 
-- A title is owned exactly while some grant for it is neither reversed nor run out. An owned game is
-  playable. An owned add-on is playable exactly when its base game is owned too.
-- Each grant that's recorded is kept separately, and a reversal takes away only the one that it names.
-- An event is refused only if it's in the library's past, reuses a grant's id or names something unknown.
-  It then changes nothing.
-- As time passes, the purchases together are charged at most one minute for each minute of each running
-  game, and never more in all than the history's sessions add up to. A minute that has counted against
-  a purchase stays there.
-- The purchase that's chosen to pay for play is one that stands, and that gave the game or a running
-  add-on. One is always chosen if the game is held by purchases alone.
-- A refund is offered exactly when a purchase hasn't been reversed, and is within both limits.
-- A preview lists exactly the titles whose access would differ without that grant.
+**The catalog**
+- A list of products is accepted exactly when no id repeats, each add-on's base is a listed game, and
+  each bundle holds only listed titles. A bundle then gives just the titles that were listed for it, and
+  an add-on needs just the base that was listed.
+
+**The history**
+- A replay always ends. It answers for the moment that was asked about, with every grant, reversal and
+  session up to then, and no others. Recording the events one at a time gives the same grants and
+  minutes, however often `advance` is called between them.
+- Events are applied in order of time. Those of one instant keep their order, with reversals last.
+- A history is refused exactly when an event up to that moment reuses a grant's id or names something
+  unknown. `record` also refuses an event in the library's past, and changes nothing when it refuses.
+
+**Ownership**
+- A title is owned exactly while some grant for it in the history is neither reversed nor run out. An
+  owned game is playable. An owned add-on is playable exactly when its base game is owned too.
+- A title's grounds are exactly its surviving grants, once each and oldest first.
+- A reversal takes away only the grant that it names, which never comes back.
+
+**Minutes**
+- Each purchase is charged exactly what a minute-by-minute count gives it. In that count, each minute
+  of each running game goes to the one purchase that NOTES.md chooses, or to none.
+- The purchase that pays is one that stands, and that gave the game or a running add-on. One always
+  pays if the game is held by purchases alone.
+- No minute counts against a gift, a subscription, a free weekend or a purchase that's already reversed.
+- A minute that has counted against a purchase stays there, and the purchases together are never charged
+  more than the history's sessions add up to.
+
+**Refunds**
+- A refund is offered exactly when a purchase hasn't been reversed, and is within both limits. One
+  that's refused is given the first reason that applies.
+- A preview lists exactly the titles whose access would differ without that grant, once each and in
+  order. Reversing the grant at that moment changes just those, and in just that way.
+
+The proofs begin with the products, limits, events and time that the library is given, and stop at the
+values that it returns. They take the answers to NOTES.md's open questions as the rules.
 
 ## What's only tested
 
-- The exact minutes that each purchase is charged: which one pays, when that changes during a session,
-  and that no played minute is missed. Also that a replay applies all of a valid history, in order of
-  time. Both are compared with a minute-by-minute model, on generated histories.
-- Checking the catalog, and looking up a bundle's titles and an add-on's base game in it.
-- Reading the files, the wording of the reports, and the exit codes.
-- That nothing panics or hangs. Indexes and arithmetic that aren't proved safe are checked at run time.
-  A history of 210,000 events over 60,000 titles takes about half a second and 100 MB.
+- That the claims say what NOTES.md means. Examples check that, and so does a separate model, which is
+  compared with access, grounds, minutes, refusals and previews on generated histories.
+- Which error a refused catalog or history is given.
+- Reading the files and options, passing them to the library, the wording and dates of the reports, and
+  the exit codes.
+- That nothing panics. Indexes and arithmetic that aren't proved safe are checked at run time.
+- A large library. A history of 210,000 events over 60,000 titles was measured at about half a second
+  and 100 MB.
