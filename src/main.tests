@@ -1,4 +1,5 @@
 // These tests run the real main on a simulated machine that holds the files in example/.
+import json
 import server/scenarios { CommandResult, run_command, write_file }
 
 const storefront: Str = embed "../example/storefront.json"
@@ -117,6 +118,15 @@ test "a gift can't be refunded, but still has a preview" with scenarios {
       TITLE          NOW       WITHOUT IT
       harbor-storms  playable  not owned
       """)
+  })
+}
+
+test "no report lets an id start a line of its own, or control the terminal" with scenarios {
+  with_tool(() => {
+    id = "order" + each("\n", "\r", "\u{1b}", "\u{202e}") + "1"
+    write_file("log", history.replace(each(`"order-1"`, `"order-2"`), json.quote(id)))
+    command = each("playable", "refundable", "what-if '{id}'")
+    expect owns(command).stdout.contains("order\u{fffd}1")
   })
 }
 
