@@ -1,4 +1,5 @@
 // Words the library's answers for a person.
+import printf
 import time
 import unicode
 import ./access { Access }
@@ -42,9 +43,10 @@ fn purchase_row(library: Library, purchase: Grant) -> List<Text> {
 // What would stop working without a grant. One that can't be refunded may still be charged back, so
 // it gets an answer too.
 pub fn what_if(library: Library, id: Str) -> Text {
+  name = printf.replace_control_chars(id)
   verdict = match library.refund_refusal(id) {
-    none => "{id} can be refunded."
-    some(refused) => "{id} can't be refunded: {refused.reason}."
+    none => "{name} can be refunded."
+    some(refused) => "{name} can't be refunded: {refused.reason}."
   }
 
   rows = library.losses_without(id).map(loss => loss_row(library, loss))
