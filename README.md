@@ -56,7 +56,9 @@ and an RFC 3339 time, `at`.
 
 ## The library
 
-[src/library.stet](src/library.stet) is the way in. It reads no files and no clock.
+Add this folder to a Stet program with `stet add DIR games/owns`, and then `import games/owns`.
+[owns.stet](owns.stet) lists what that gives, and [test/package.sh](test/package.sh) has a short program
+that uses it. The library reads no files and no clock.
 
 | Call | What it does |
 |-|-|
@@ -67,7 +69,8 @@ and an RFC 3339 time, `at`.
 | `library.refund_refusal(id)` | says why a grant can't be refunded, or none if it can |
 | `library.losses_without(id)` | lists each title that its reversal would change, and how |
 
-Build the catalog with `Catalog.new`, or read it and the history with [src/input.stet](src/input.stet).
+Build the catalog with `Catalog.new`, or read it and the history with `parse_storefront` and
+`parse_history`.
 
 ## What's proved
 

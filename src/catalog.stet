@@ -51,7 +51,7 @@ pub type Catalog { products: Map<Text, Product> }
   }
 
 // The products may come in any order.
-pub fn Catalog.new(products: [Product]) -> Catalog {
+pub fn Catalog.new(products: [Product]) -> Catalog fails CatalogError {
   claim succeeds == is_consistent(products)
 
   // Every lookup answers as the storefront's list does.

@@ -71,7 +71,7 @@ spec fn is_listed(by_title: Map<Text, List<Size>>, title: Str, position: Size) -
   by_title.get(title) is some(positions) and positions.has(position)
 }
 
-pub fn Ledger.new() -> Ledger {
+internal fn Ledger.new() -> Ledger {
   claim result.grants.is_empty()
 
   Ledger {}
@@ -99,7 +99,7 @@ pub fn Ledger.titles(self) -> List<Text> {
 }
 
 // The positions of the grants by which the player holds this title, oldest first.
-pub fn Ledger.surviving(self, title: Str, now: Moment) -> List<Size> {
+internal fn Ledger.surviving(self, title: Str, now: Moment) -> List<Size> {
   claim every position in result {
     position < @grants.size and gives(@grants[position], title, now)
   }
@@ -139,13 +139,13 @@ pub proof fn picks_survivors(grants: [Grant], positions: [Size], title: Str, now
   }
 }
 
-pub fn Ledger.owns(self, title: Str, now: Moment) -> Bool {
+internal fn Ledger.owns(self, title: Str, now: Moment) -> Bool {
   claim result == any grant in @grants { gives(grant, title, now) }
 
   not @surviving(title, now).is_empty()
 }
 
-pub fn Ledger.add(edit self, take grant: Grant) {
+internal fn Ledger.add(edit self, take grant: Grant) {
   require @position_of(grant.id) is none
   claim identical(@grants, old @grants + [old grant])
 
@@ -166,7 +166,7 @@ pub fn Ledger.add(edit self, take grant: Grant) {
   @grants.push(grant)
 }
 
-pub fn Ledger.mark_reversed(edit self, position: Size) {
+internal fn Ledger.mark_reversed(edit self, position: Size) {
   require position < @grants.size
 
   @grants[position].is_reversed = true
@@ -184,7 +184,7 @@ pub spec fn only_gained_minutes(later: Ledger, earlier: Ledger) -> Bool {
   }
 }
 
-pub fn Ledger.count_minutes(edit self, position: Size, minutes: Count) {
+internal fn Ledger.count_minutes(edit self, position: Size, minutes: Count) {
   require position < @grants.size
 
   @grants[position].minutes_counted += minutes

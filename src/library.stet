@@ -172,7 +172,7 @@ spec fn Library.minutes_at_stake(self) -> Int {
 }
 
 // Lets time pass with no event, and counts what is played meanwhile.
-pub fn Library.advance(edit self, to: Moment) {
+pub fn Library.advance(edit self, to: Moment) fails HistoryError {
   claim fails == (to < old @now)
   claim if fails { identical(self, old self) } else { @now == to }
   claim only_gained_minutes(@ledger, old @ledger)
@@ -247,7 +247,7 @@ spec fn Library.games_paid_by(self, position: Int) -> Int {
 }
 
 // Moves on to the event's time, and applies it.
-pub fn Library.record(edit self, event: Event) {
+pub fn Library.record(edit self, event: Event) fails HistoryError {
   claim succeeds == (old self).makes_sense(event)
   claim if fails { identical(self, old self) }
 
@@ -370,7 +370,7 @@ pub fn Library.grants_for(self, title: Str) -> List<read Grant> {
 }
 
 // Why this grant can't be refunded, or none if it can.
-pub fn Library.refund_refusal(self, id: Str) -> Refusal? {
+pub fn Library.refund_refusal(self, id: Str) -> Refusal? fails UnknownGrant {
   claim succeeds == any grant in @ledger.grants { grant.id == id }
 
   // A refund is offered exactly when a purchase stands, and is within both limits.
@@ -405,7 +405,7 @@ pub fn Library.refund_refusal(self, id: Str) -> Refusal? {
 pub data Loss { title: Text, was: Access, becomes: Access }
 
 // What would change if this grant were refunded or otherwise reversed now, in order of title.
-pub fn Library.losses_without(self, id: Str) -> List<Loss> {
+pub fn Library.losses_without(self, id: Str) -> List<Loss> fails UnknownGrant {
   claim succeeds == any grant in @ledger.grants { grant.id == id }
 
   // Each loss that's listed really happens, and every other title is left as it was.
