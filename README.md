@@ -6,7 +6,7 @@ A small command, `owns`, drives it.
 
 ## The command
 
-Build it with `stet release -o out/owns`. Without `--at`, it answers for the present.
+Build it with `stet release`. Without `--at`, it answers for the present.
 
 ```console
 $ given="--storefront example/storefront.json --history example/history.jsonl --at 2027-01-08T12:00:00Z"

@@ -46,7 +46,8 @@ pub type BadLine = input.BadLine
 
 // The library as it stood at `at`. The history may be in any order, and its later events are left
 // out.
-pub fn replay(take catalog: Catalog, limits: Limits, history: [Event], at: Moment) -> Library fails HistoryError {
+pub fn replay(take catalog: Catalog, limits: Limits, history: [Event], at: Moment) -> Library
+    fails HistoryError {
   claim same as library.replay
 
   library.replay(catalog, limits, history, at)

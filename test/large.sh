@@ -3,6 +3,10 @@
 # games, 20 years of a monthly subscription to 500 of them, and 180,000 sessions.
 set -eu
 
+scratch=$(mktemp -d)
+trap 'rm -rf "$scratch"' EXIT
+cd "$scratch"
+
 awk 'BEGIN {
   print "{\"refund_limits\": {\"days\": 14, \"minutes\": 120}, \"catalog\": ["
   for (i = 0; i < 30000; i++) {

@@ -2,8 +2,8 @@
 import json
 import server/scenarios { CommandResult, run_command, write_file }
 
-const storefront: Str = embed "../example/storefront.json"
-const history: Str = embed "../example/history.jsonl"
+const storefront: Str = embed "../../example/storefront.json"
+const history: Str = embed "../../example/history.jsonl"
 
 fn with_tool(scene: fn()) {
   scenarios.run(main, autostart: false, files: [("store", storefront), ("log", history)], scene)
@@ -143,9 +143,9 @@ test "a damaged history is answered or refused" (position: u16, new_byte: u8?) {
   index = Int(position) % damaged.size
   if new_byte is some(byte) { damaged[index] = byte } else { damaged.truncate(index) }
 
-  shop = input.parse_storefront(storefront)
+  shop = parse_storefront(storefront)
   at = Moment.from_seconds(1_800_000_000)
-  events = input.parse_history(damaged.utf8_lossy()) catch _ { return }
+  events = parse_history(damaged.utf8_lossy()) catch _ { return }
   library = replay(shop.catalog, shop.limits, events, at) catch _ { return }
   expect report.playable(library).ends_with("\n")
   expect report.refundable(library).ends_with("\n")

@@ -1,10 +1,8 @@
 // Words the library's answers for a person.
+import owns { Access, Grant, Library, Loss }
 import printf
 import time
 import unicode
-import ./access { Access }
-import ./grants { Grant }
-import ./library { Library, Loss }
 
 // Each title that the player has ever held, and the grants for it that survive.
 pub fn playable(library: Library) -> Text {

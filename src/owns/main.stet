@@ -1,10 +1,9 @@
 // The `owns` command, which replays a history and prints one of the library's answers.
 import cli
 import io
+import owns { Library, parse_history, parse_storefront, replay }
 import system
 import time
-import ./input
-import ./library { Library, replay }
 import ./report
 
 // Replays a player's history, and says what still launches and what can still be refunded.
@@ -27,13 +26,13 @@ type Invalid { message: Text }
 
 fn load_library(options: Options) -> Library {
   storefront_text = io.read_text(options.storefront.path())
-  storefront = input.parse_storefront(storefront_text) catch e {
+  storefront = parse_storefront(storefront_text) catch e {
     fail Invalid { message: "{options.storefront.text()}: {e}" }
   }
 
   history_text = io.read_text(options.history.path())
   at = options.at?.moment() else Clock.now()
-  replay(storefront.catalog, storefront.limits, input.parse_history(history_text), at) catch e {
+  replay(storefront.catalog, storefront.limits, parse_history(history_text), at) catch e {
     fail Invalid { message: "{options.history.text()}: {e}" }
   }
 }
