@@ -149,6 +149,11 @@ internal fn Ledger.add(edit self, take grant: Grant) {
   require @position_of(grant.id) is none
   claim identical(@grants, old @grants + [old grant])
 
+  // A title never lists more grants than it has had at once, however long the history is.
+  claim every title in (old grant).titles, older, was in old @grants {
+    if is_listed(@by_title, title, older) { was.survives((old grant).granted_at) }
+  }
+
   position = @grants.size
   for title in grant.titles {
     invariant every key: Text, listed: Size {
