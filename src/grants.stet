@@ -54,12 +54,19 @@ pub type Ledger {
   by_id: Map<Text, Size> = Map(),
   by_title: Map<Text, List<Size>> = Map(),
 }
-  // Both indexes hold all the grants, and nothing else.
+  // `by_id` holds all the grants, and nothing else.
   claim every id, position in @by_id { position < @grants.size and @grants[position].id == id }
   claim every position, grant in @grants { @by_id.get(grant.id) == position }
+  // A title lists its own grants, but may leave out those that were gone when another was made.
   claim every title: Text, position: Size {
-    is_listed(@by_title, title, position)
-      == (position < @grants.size and @grants[position].titles.has(title))
+    if is_listed(@by_title, title, position) {
+      position < @grants.size and @grants[position].titles.has(title)
+    }
+  }
+  claim every position, grant in @grants, title in grant.titles {
+    @by_title.has(title)
+      and (is_listed(@by_title, title, position)
+        or any other in @grants { not grant.survives(other.granted_at) })
   }
   claim every _, positions in @by_title { not positions.is_empty() and is_rising(positions) }
 
@@ -98,6 +105,11 @@ pub fn Ledger.titles(self) -> List<Text> {
   @by_title.keys().sorted()
 }
 
+// A ledger can't answer for a time before its latest grant.
+internal spec fn Ledger.can_answer_for(self, now: Moment) -> Bool {
+  every grant in @grants { grant.granted_at <= now }
+}
+
 // The positions of the grants by which the player holds this title, oldest first.
 internal fn Ledger.surviving(self, title: Str, now: Moment) -> List<Size> {
   claim every position in result {
@@ -105,7 +117,7 @@ internal fn Ledger.surviving(self, title: Str, now: Moment) -> List<Size> {
   }
 
   claim every position, grant in @grants {
-    if gives(grant, title, now) { result.has(position) }
+    if @can_answer_for(now) and gives(grant, title, now) { result.has(position) }
   }
 
   claim is_rising(result)
@@ -140,7 +152,9 @@ pub proof fn picks_survivors(grants: [Grant], positions: [Size], title: Str, now
 }
 
 internal fn Ledger.owns(self, title: Str, now: Moment) -> Bool {
-  claim result == any grant in @grants { gives(grant, title, now) }
+  claim if @can_answer_for(now) {
+    result == any grant in @grants { gives(grant, title, now) }
+  }
 
   not @surviving(title, now).is_empty()
 }
@@ -157,14 +171,20 @@ internal fn Ledger.add(edit self, take grant: Grant) {
   position = @grants.size
   for title in grant.titles {
     invariant every key: Text, listed: Size {
+      was_listed = is_listed(old @by_title, key, listed)
       is_listed(@by_title, key, listed)
-        == (is_listed(old @by_title, key, listed)
-          or (listed == position and grant.titles.has(key) and not _rest.has(key)))
+        == if grant.titles.has(key) and not _rest.has(key) {
+          listed == position or (was_listed and @grants[listed].survives(grant.granted_at))
+        } else {
+          was_listed
+        }
     }
 
     invariant every _, positions in @by_title { is_rising(positions) }
 
-    @by_title.get_or_insert(title, []).push(position)
+    edit positions = @by_title.get_or_insert(title, [])
+    positions.retain(older => @grants[older].survives(grant.granted_at))
+    positions.push(position)
   }
 
   @by_id[grant.id] = position

@@ -47,7 +47,7 @@ pub fn next_stretch(
   to: Moment,
 ) -> Stretch {
   proved require now < to and every run in runs { run.is_current(now) }
-  proved require every grant in ledger.grants { grant.granted_at <= now }
+  proved require ledger.can_answer_for(now)
   claim result.payers.size <= runs.size
   claim result.payers
     == runs.filter_map(run => holdings_in(ledger, limits, now).payer(run.game, run.add_ons.keys()))
@@ -107,7 +107,7 @@ pub fn next_stretch(
 // When the next of a title's grants runs out, or `latest` if that's sooner.
 fn first_expiry(title: Str, ledger: Ledger, now: Moment, latest: Moment) -> Moment {
   claim result <= latest and (latest <= now or now < result)
-  claim grants_last(title, ledger.grants, now, result)
+  claim if ledger.can_answer_for(now) { grants_last(title, ledger.grants, now, result) }
 
   ends = ledger.surviving(title, now).filter_map(position => ledger.grants[position].ground.end())
   min(ends.min() else latest, latest)
@@ -115,7 +115,7 @@ fn first_expiry(title: Str, ledger: Ledger, now: Moment, latest: Moment) -> Mome
 
 // The position of the payer for a minute of `game`, played with these of its add-ons.
 fn payer(game: Str, add_ons: [Text], ledger: Ledger, limits: Limits, now: Moment) -> Size? {
-  proved require every grant in ledger.grants { grant.granted_at <= now }
+  proved require ledger.can_answer_for(now)
   claim result == holdings_in(ledger, limits, now).payer(game, add_ons)
 
   // Only a purchase pays, only while it stands, and only for something that it gave.
@@ -149,7 +149,9 @@ fn payer(game: Str, add_ons: [Text], ledger: Ledger, limits: Limits, now: Moment
 // The oldest purchase of a title, if the player holds it by nothing but purchases.
 fn needed_purchase(title: Str, ledger: Ledger, now: Moment) -> Size? {
   claim every limits: Limits {
-    result == holdings_in(ledger, limits, now).needed_purchase(title)
+    if ledger.can_answer_for(now) {
+      result == holdings_in(ledger, limits, now).needed_purchase(title)
+    }
   }
 
   positions = ledger.surviving(title, now)
