@@ -1,4 +1,9 @@
-import ./fixtures { free_weekend, gift, library_at, minute, play, purchase, reversal, subscription }
+import tasks
+import ./catalog { Id }
+import ./fixtures {
+  bundle, free_weekend, game, gift, library_at, minute, play, purchase, reversal, sample_limits,
+  subscription,
+}
 
 test "a gift keeps a game playable after its bundle is reversed" {
   library = library_at(9, [
@@ -177,4 +182,18 @@ test "a preview names what the refund takes, and the add-ons that it strands" {
 test "a preview names an add-on that's lost while it's already stranded" {
   expect library_at(9, [purchase(0, "extra", "storms")]).losses_without("extra")
     == [Loss { title: "storms", was: :base_missing, becomes: :not_owned }]
+}
+
+// Replays a history of grants of "pass", which has 5,000 games, and lists the first game's grounds.
+fn grounds_within_32_mb(history: [Event], at: Int) -> List<Text> {
+  titles: List<Id> = List.filled_by(5000, number => "game-{number}")
+  large = Catalog.new(titles.map(game) + [bundle("pass", titles)])
+  tasks.isolated(limits: tasks.Limits { memory: 32 << 20 }, () => {
+    replay(large, sample_limits, history, minute(at)).grants_for("game-0").map(grant => grant.id)
+  })
+}
+
+test "20 years of a large monthly subscription take little memory" {
+  history = List.filled_by(240, at => subscription(at, "pass-{at}", "pass", until: at + 1))
+  expect grounds_within_32_mb(history, 239) == ["pass-239"]
 }
