@@ -197,3 +197,20 @@ test "20 years of a large monthly subscription take little memory" {
   history = List.filled_by(240, at => subscription(at, "pass-{at}", "pass", until: at + 1))
   expect grounds_within_32_mb(history, 239) == ["pass-239"]
 }
+
+test "no kind of grant keeps a copy of its bundle once it's gone" {
+  kind = each(0..4)
+  var history = List<Event>()
+  for at in 0..240 {
+    id: Id = "pass-{at}"
+    kinds = [
+      purchase(at, id, "pass"),
+      gift(at, id, "pass"),
+      subscription(at, id, "pass", until: 999),
+      free_weekend(at, id, "pass", until: 999),
+    ]
+    history.extend([kinds[kind], reversal(at + 2, id)])
+  }
+
+  expect grounds_within_32_mb(history, 239) == ["pass-238", "pass-239"]
+}
