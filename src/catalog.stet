@@ -27,6 +27,18 @@ spec fn Product.includes(self, title: Str) -> Bool {
   }
 }
 
+fn Product.titles(self) -> Frozen<Set<Text>> {
+  claim every title: Text { result.value.has(title) == @includes(title) }
+
+  var titles = Set<Text>()
+  match self {
+    :game(_) | :add_on(_) => titles.add(@id())
+    :bundle(bundle) => for title in bundle.titles { titles.add(title) }
+  }
+
+  Frozen.of(titles)
+}
+
 pub type CatalogError =
   | listed_twice(product: Text)
   | base_is_not_a_game(add_on: Text, base: Text)
@@ -43,7 +55,13 @@ pub CatalogError is Shown {
   }
 }
 
-pub type Catalog { products: Map<Text, Product> }
+pub type Catalog {
+  products: Map<Text, Product>,
+  bundle_titles: Map<Text, Frozen<Set<Text>>>,  // shared by all of a bundle's grants
+}
+  claim every id, titles in @bundle_titles {
+    @has_product(id) and every title: Text { titles.value.has(title) == @includes(id, title) }
+  }
   claim every id, product in @products { product.id() == id }
   // An add-on's base is a game, so it never needs a base of its own.
   claim every _, product in @products {
@@ -95,7 +113,13 @@ pub fn Catalog.new(products: [Product]) -> Catalog fails CatalogError {
   }
 
   for product in products { check_links(product, by_id) }
-  Catalog { products: by_id }
+
+  var bundle_titles = Map<Text, Frozen<Set<Text>>>()
+  for id, product in by_id {
+    if product is :bundle(_) { bundle_titles[id] = product.titles() }
+  }
+
+  Catalog { products: by_id, bundle_titles }
 }
 
 spec fn is_consistent(products: [Product]) -> Bool {
@@ -148,17 +172,12 @@ pub fn Catalog.base_of(self, title: Str) -> Str? {
 }
 
 // Returns the titles that a grant of this product gives, or none if it isn't listed.
-pub fn Catalog.titles_in(self, product: Str) -> Set<Text>? {
+pub fn Catalog.titles_in(self, product: Str) -> Frozen<Set<Text>>? {
   claim (result is not none) == @has_product(product)
   claim if result is some(given) {
-    every title: Text { given.has(title) == @includes(product, title) }
+    every title: Text { given.value.has(title) == @includes(product, title) }
   }
 
-  var titles = Set<Text>()
-  match try @products.get(product) {
-    :game(_) | :add_on(_) => titles.add(product)
-    :bundle(bundle) => for title in bundle.titles { titles.add(title) }
-  }
-
-  titles
+  if @bundle_titles.get(product) is some(titles) { return titles }
+  @products.get(product)?.titles()
 }

@@ -2,8 +2,8 @@ import ./fixtures { add_on, bundle, game, sample_catalog }
 
 test "a title gives itself, and a bundle gives its titles" {
   catalog = sample_catalog()
-  expect catalog.titles_in("storms")?.keys() == ["storms"]
-  expect catalog.titles_in("deluxe")?.keys() == ["harbor", "storms"]
+  expect catalog.titles_in("storms")?.value.keys() == ["storms"]
+  expect catalog.titles_in("deluxe")?.value.keys() == ["harbor", "storms"]
   expect catalog.titles_in("nothing") is none
   expect catalog.has_title(each("harbor", "storms"))
   expect not catalog.has_title(each("deluxe", "nothing"))
@@ -17,7 +17,7 @@ test "only an add-on has a base game" {
 
 test "a product may come before those that it names, and may name one twice" {
   catalog = Catalog.new([bundle("all", ["b", "a", "b"]), add_on("b", "a"), game("a")])
-  expect catalog.titles_in("all")?.keys() == ["b", "a"]
+  expect catalog.titles_in("all")?.value.keys() == ["b", "a"]
 }
 
 test "two products can't share an id" {

@@ -16,7 +16,7 @@ pub data Grant {
   id: Text,
   ground: Ground,
   product: Text,
-  titles: Set<Text>,
+  titles: Frozen<Set<Text>>,
   granted_at: Moment,
   is_reversed: Bool = false,
   minutes_counted: Count = 0,  // against its refund allowance
@@ -60,10 +60,10 @@ pub type Ledger {
   // A title lists its own grants, but may leave out those that were gone when another was made.
   claim every title: Text, position: Size {
     if is_listed(@by_title, title, position) {
-      position < @grants.size and @grants[position].titles.has(title)
+      position < @grants.size and @grants[position].titles.value.has(title)
     }
   }
-  claim every position, grant in @grants, title in grant.titles {
+  claim every position, grant in @grants, title in grant.titles.value {
     @by_title.has(title)
       and (is_listed(@by_title, title, position)
         or any other in @grants { not grant.survives(other.granted_at) })
@@ -95,9 +95,9 @@ pub fn Ledger.position_of(self, id: Str) -> Size? {
 
 // Every title that was ever granted, in the order of their ids.
 pub fn Ledger.titles(self) -> List<Text> {
-  claim every grant in @grants, title in grant.titles { result.has(title) }
+  claim every grant in @grants, title in grant.titles.value { result.has(title) }
   claim every title in result {
-    any grant in @grants { grant.titles.has(title) }
+    any grant in @grants { grant.titles.value.has(title) }
   }
 
   claim every i in 0..result.size, j in 0..i { result[j] < result[i] }
@@ -127,7 +127,7 @@ internal fn Ledger.surviving(self, title: Str, now: Moment) -> List<Size> {
 }
 
 pub spec fn gives(grant: Grant, title: Str, now: Moment) -> Bool {
-  grant.titles.has(title) and grant.survives(now)
+  grant.titles.value.has(title) and grant.survives(now)
 }
 
 // The positions that `Ledger.surviving` returns pick out the same grants that a filter would.
@@ -164,16 +164,16 @@ internal fn Ledger.add(edit self, take grant: Grant) {
   claim identical(@grants, old @grants + [old grant])
 
   // A title never lists more grants than it has had at once, however long the history is.
-  claim every title in (old grant).titles, older, was in old @grants {
+  claim every title in (old grant).titles.value, older, was in old @grants {
     if is_listed(@by_title, title, older) { was.survives((old grant).granted_at) }
   }
 
   position = @grants.size
-  for title in grant.titles {
+  for title in grant.titles.value {
     invariant every key: Text, listed: Size {
       was_listed = is_listed(old @by_title, key, listed)
       is_listed(@by_title, key, listed)
-        == if grant.titles.has(key) and not _rest.has(key) {
+        == if grant.titles.value.has(key) and not _rest.has(key) {
           listed == position or (was_listed and @grants[listed].survives(grant.granted_at))
         } else {
           was_listed

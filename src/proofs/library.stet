@@ -37,7 +37,7 @@ spec fn is_made_by(grant: Grant, event: Event, catalog: Catalog) -> Bool {
     and grant.id == terms.id
     and grant.ground == terms.ground
     and every title: Text {
-      grant.titles.has(title) == catalog.includes(terms.product, title)
+      grant.titles.value.has(title) == catalog.includes(terms.product, title)
     }
 }
 
