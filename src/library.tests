@@ -1,8 +1,8 @@
 import tasks
-import ./catalog { Id }
+import ./catalog { Id, Product }
 import ./fixtures {
-  bundle, free_weekend, game, gift, library_at, minute, play, purchase, reversal, sample_limits,
-  subscription,
+  add_on, bundle, free_weekend, game, gift, library_at, minute, play, purchase, reversal,
+  sample_limits, subscription,
 }
 
 test "a gift keeps a game playable after its bundle is reversed" {
@@ -213,4 +213,22 @@ test "no kind of grant keeps a copy of its bundle once it's gone" {
   }
 
   expect grounds_within_32_mb(history, 239) == ["pass-238", "pass-239"]
+}
+
+// This runs out of time if a preview so much as looks at every title.
+test "every purchase in a collector's library can be previewed" {
+  var products = List<Product>(), history = List<Event>()
+  for number in 0..20_000 {
+    products.extend([game("game-{number}"), add_on("extra-{number}", "game-{number}")])
+    history.push(purchase(0, "game-order-{number}", "game-{number}"))
+    history.push(purchase(0, "extra-order-{number}", "extra-{number}"))
+  }
+
+  library = replay(Catalog.new(products), sample_limits, history, minute(0))
+  for number in 0..20_000 {
+    expect library.losses_without("game-order-{number}").map(loss => loss.title)
+      == ["extra-{number}", "game-{number}"]
+    expect library.losses_without("extra-order-{number}").map(loss => loss.title)
+      == ["extra-{number}"]
+  }
 }
