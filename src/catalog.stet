@@ -58,10 +58,10 @@ pub CatalogError is Shown {
 pub type Catalog {
   products: Map<Text, Product>,
   bundle_titles: Map<Text, Frozen<Set<Text>>>,  // shared by all of a bundle's grants
+  add_ons: Map<Text, List<Text>>,               // by base game
 }
-  claim every id, titles in @bundle_titles {
-    @has_product(id) and every title: Text { titles.value.has(title) == @includes(id, title) }
-  }
+  claim has_every_add_on(@add_ons, @products)
+  claim are_titles_of(@bundle_titles, @products)
   claim every id, product in @products { product.id() == id }
   // An add-on's base is a game, so it never needs a base of its own.
   claim every _, product in @products {
@@ -113,13 +113,49 @@ pub fn Catalog.new(products: [Product]) -> Catalog fails CatalogError {
   }
 
   for product in products { check_links(product, by_id) }
+  prove is_consistent(products)
+  Catalog {
+    bundle_titles: titles_by_bundle(by_id),
+    add_ons: add_ons_by_base(by_id),
+    products: by_id,
+  }
+}
 
-  var bundle_titles = Map<Text, Frozen<Set<Text>>>()
-  for id, product in by_id {
-    if product is :bundle(_) { bundle_titles[id] = product.titles() }
+fn titles_by_bundle(products: Map<Text, Product>) -> Map<Text, Frozen<Set<Text>>> {
+  claim are_titles_of(result, products)
+
+  var titles = Map<Text, Frozen<Set<Text>>>()
+  for id, product in products {
+    invariant are_titles_of(titles, products)
+
+    if product is :bundle(_) { titles[id] = product.titles() }
   }
 
-  Catalog { products: by_id, bundle_titles }
+  titles
+}
+
+spec fn are_titles_of(titles: Map<Text, Frozen<Set<Text>>>, products: Map<Text, Product>) -> Bool {
+  every id, given in titles {
+    products.get(id) is some(product)
+      and every title: Text { given.value.has(title) == product.includes(title) }
+  }
+}
+
+fn add_ons_by_base(products: Map<Text, Product>) -> Map<Text, List<Text>> {
+  claim has_every_add_on(result, products)
+
+  var add_ons = Map<Text, List<Text>>()
+  for id, product in products {
+    if product is :add_on(add_on) { add_ons.get_or_insert(add_on.base, []).push(id) }
+  }
+
+  add_ons
+}
+
+spec fn has_every_add_on(add_ons: Map<Text, List<Text>>, products: Map<Text, Product>) -> Bool {
+  every id, product in products {
+    if product is :add_on(add_on) { add_ons.get(add_on.base) is some(ids) and ids.has(id) }
+  }
 }
 
 spec fn is_consistent(products: [Product]) -> Bool {
@@ -169,6 +205,31 @@ pub fn Catalog.has_title(self, id: Str) -> Bool { @products.get(id) is some(:gam
 // Returns none for anything but an add-on.
 pub fn Catalog.base_of(self, title: Str) -> Str? {
   if @products.get(title) is some(:add_on(add_on)) { add_on.base } else { none }
+}
+
+// These titles and the add-ons that need them, once each and in the order of their ids.
+internal fn Catalog.with_add_ons(self, titles: Set<Text>) -> List<Text> {
+  claim every title: Text {
+    if titles.has(title) or (@base_of(title) is some(base) and titles.has(base)) {
+      result.has(title)
+    }
+  }
+
+  claim every i in 0..result.size, j in 0..i { result[j] < result[i] }
+
+  var found = copy titles
+  for title in titles {
+    invariant every kept in titles { found.has(kept) }
+    invariant every add_on: Text {
+      if @base_of(add_on) is some(base) and titles.has(base) {
+        _rest.has(base) or found.has(add_on)
+      }
+    }
+
+    if @add_ons.get(title) is some(ids) { found.extend(ids) }
+  }
+
+  found.keys().sorted()
 }
 
 // Returns the titles that a grant of this product gives, or none if it isn't listed.

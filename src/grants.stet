@@ -151,12 +151,13 @@ pub proof fn picks_survivors(grants: [Grant], positions: [Size], title: Str, now
   }
 }
 
-internal fn Ledger.owns(self, title: Str, now: Moment) -> Bool {
+// `without` is the position of a grant to leave out.
+internal fn Ledger.owns(self, title: Str, now: Moment, without: Size? = none) -> Bool {
   claim if @can_answer_for(now) {
-    result == any grant in @grants { gives(grant, title, now) }
+    result == any position, grant in @grants { position != without and gives(grant, title, now) }
   }
 
-  not @surviving(title, now).is_empty()
+  @surviving(title, now).any(position => position != without)
 }
 
 internal fn Ledger.add(edit self, take grant: Grant) {

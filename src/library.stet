@@ -428,17 +428,25 @@ pub fn Library.losses_without(self, id: Str) -> List<Loss> fails UnknownGrant {
   }
 
   position = @ledger.position_of(id) else fail UnknownGrant { id }
-  var remaining = copy @ledger
-  remaining.mark_reversed(position)
-  prove every title: Text { remaining.owns(title, @now) == @has_other_grant(id, title) }
+  prove every title: Text {
+    @ledger.owns(title, @now, without: position) == @has_other_grant(id, title)
+  }
 
   var losses = List<Loss>()
-  titles = @ledger.titles()
+  titles = @catalog.with_add_ons(@ledger.grants[position].titles.value)
+  prove every title: Text {
+    titles.has(title) or @access(title) == @access_without(id, title)
+  }
+
   for done, title in titles {
+    invariant every seen in titles[..done] {
+      @access(seen) == @access_without(id, seen) or any loss in losses { loss.title == seen }
+    }
+
     invariant every loss in losses, later in done..titles.size { loss.title < titles[later] }
 
     was = @access(title)
-    becomes = access_to(title, @catalog, remaining, @now)
+    becomes = access_to(title, @catalog, @ledger, @now, without: position)
     if was != becomes { losses.push(Loss { title, was, becomes }) }
   }
 
