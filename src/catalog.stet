@@ -95,6 +95,14 @@ pub fn Catalog.new(products: [Product]) -> Catalog fails CatalogError {
     }
   }
 
+  // Whoever buys a bundle gets each title in it. This doesn't rest on `Product.id`, as those do.
+  claim every product in products {
+    if succeeds and product is :bundle(bundle) {
+      result.has_product(bundle.id)
+        and every title in bundle.titles { result.includes(bundle.id, title) }
+    }
+  }
+
   var by_id = Map<Text, Product>()
   for done, product in products {
     invariant every i in 0..done, j in 0..i { products[j].id() != products[i].id() }
