@@ -213,5 +213,6 @@ pub spec fn only_gained_minutes(later: Ledger, earlier: Ledger) -> Bool {
 internal fn Ledger.count_minutes(edit self, position: Size, minutes: Count) {
   require position < @grants.size
 
-  @grants[position].minutes_counted += minutes
+  edit counted = @grants[position].minutes_counted
+  counted = counted.checked_add(minutes) else panic("no purchase is played for 2^63 minutes")
 }
