@@ -34,7 +34,8 @@ harbor-storms  playable  owned, needs harbor
 ```
 
 It exits with 1 for input that makes no sense or an unknown grant, 2 for a wrong option or a file that
-can't be read, and 3 if its output was lost.
+can't be read, and 3 if its report couldn't be written. A closed pipe, as with `| head`, ends it quietly
+with 141.
 
 ## What the storefront supplies
 

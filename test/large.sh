@@ -62,3 +62,7 @@ expect_count 1 "^big-order .* $((29500 * 270 - 171 * 45 - 30)) of 120 "
 owns what-if big-order
 expect_count 30000 'not owned'
 expect_count 30000 'owned, needs game-'
+
+# The report is far larger than a pipe holds, so the reader has gone before it's all written.
+{ "$PROGRAM" --storefront store --history log playable || echo "exit $?" >&2; } 2> err | head -n 1 > out
+[ "$(cat err)" = 'exit 141' ] || { echo "expected a quiet exit 141, but got: $(cat err)"; exit 1; }
