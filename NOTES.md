@@ -11,7 +11,8 @@ answers are in src/playtime.stet, and again in src/expected.stet and src/model.t
   could spend 100 hours in a cheap add-on, and then return the game as unplayed. Of several running
   add-ons, the oldest refundable purchase pays, even while another kind of grant covers the game.
   The allowances add up, so a game with two bought add-ons can be played for three times the limit,
-  and all three can still be refunded.
+  and all three can still be refunded. The alternative is to charge the game first, which would leave
+  an add-on refundable however long it was played.
 - **Is a minute with two different games running one minute played, or two?** Two, one for each game.
   Otherwise a game that's left idling would hide all other play. Sessions of one game and its add-ons
   that overlap count once.
@@ -19,6 +20,15 @@ answers are in src/playtime.stet, and again in src/expected.stet and src/model.t
   player from doing that over and over.
 - **Can a gift or a subscription be refunded?** No, only a purchase can, and a bundle only as a whole.
   The history may still reverse any grant.
+- **Should a preview warn of what a refund would stop later?** It doesn't. While a free weekend or a
+  subscription covers a bought game, `what-if` says that nothing would stop working, even if the game
+  and its add-ons would go a minute later. It could list those too, each with the time that it ends.
+- **Should play under a gift count against a purchase, once the gift is reversed?** It doesn't. So a
+  player can buy a game, play a friend's gift of it for days, have the gift charged back, and still
+  get a refund. Charging the purchase all along would stop that, but cost honest players theirs.
+- **May a session be reported after it ends?** Only to `replay`. `record` needs its length at its start,
+  and refuses it once the library has moved past that, since minutes that have counted never move. A
+  storefront that hears of sessions late has to replay the history.
 
 ## Rules that must always hold
 1. I keep a game for as long as any one of my grants for it survives, and no longer.
@@ -26,7 +36,7 @@ answers are in src/playtime.stet, and again in src/expected.stet and src/model.t
 3. Each minute that I play counts against at most one purchase, and never moves to another.
 4. I'm offered a refund exactly when my purchase stands, and is within both of the storefront's limits.
 5. A reversal takes away the one grant that it names, and no other.
-6. What I'm told that a refund would stop is exactly what it does stop.
+6. What I'm told that a refund would stop is exactly what it does stop at that moment.
 
 ## Other rules that a user would notice
 - A grant holds from its `at`, and is gone at its `until` or its reversal. A day is 24 hours.

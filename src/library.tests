@@ -184,6 +184,31 @@ test "a preview names an add-on that's lost while it's already stranded" {
     == [Loss { title: "storms", was: :base_missing, becomes: :not_owned }]
 }
 
+test "a preview doesn't look past the end of a free weekend" {
+  var library =
+    library_at(9, [purchase(0, "order", "kiln"), free_weekend(0, "weekend", "kiln", until: 10)])
+  expect library.losses_without("order") == []
+  library.record(reversal(9, "order"))
+  library.advance(minute(10))
+  expect library.access("kiln") == :not_owned
+}
+
+test "play under a gift stays uncounted when the gift is reversed" {
+  expect counted_at(999, [
+    purchase(0, "order", "kiln"),
+    gift(0, "present", "kiln"),
+    play(0, "kiln", minutes: 900),
+    reversal(900, "present"),
+  ]) == [0, 0]
+}
+
+test "a session that's reported late needs a replay" {
+  (order, session) = (purchase(0, "order", "kiln"), play(10, "kiln", minutes: 30))
+  var library = library_at(40, [order])
+  expect library.record(session) fails :out_of_order(_)
+  expect counted_at(40, [order, session]) == [30]
+}
+
 // Replays a history of grants of "pass", which has 5,000 games, and lists the first game's grounds.
 fn grounds_within_32_mb(history: [Event], at: Int) -> List<Text> {
   titles: List<Id> = List.filled_by(5000, number => "game-{number}")
