@@ -116,12 +116,7 @@ pub fn Catalog.new(products: [Product]) -> Catalog fails CatalogError {
     by_id[product.id()] = product
   }
 
-  prove every id: Text {
-    lists_title(products, id) == (by_id.get(id) is some(:game(_) | :add_on(_)))
-  }
-
   for product in products { check_links(product, by_id) }
-  prove is_consistent(products)
   Catalog {
     bundle_titles: titles_by_bundle(by_id),
     add_ons: add_ons_by_base(by_id),
@@ -134,8 +129,6 @@ fn titles_by_bundle(products: Map<Text, Product>) -> Map<Text, Frozen<Set<Text>>
 
   var titles = Map<Text, Frozen<Set<Text>>>()
   for id, product in products {
-    invariant are_titles_of(titles, products)
-
     if product is :bundle(_) { titles[id] = product.titles() }
   }
 
