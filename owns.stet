@@ -2,9 +2,6 @@
 // launches and what can still be refunded. This is all that other programs can use.
 pub module
 
-// No history should be able to crash the storefront that replays it.
-must only panic explicitly
-
 import json
 import ./src/access
 import ./src/catalog as products

@@ -1,4 +1,9 @@
 // The `owns` command, which replays a history and prints one of the library's answers.
+
+// This covers the library too. In owns.stet, it would have each program that adds the library prove
+// its claims again.
+must only panic explicitly
+
 import cli
 import io
 import owns { Library, parse_history, parse_storefront, replay }
