@@ -85,8 +85,8 @@ library with [src/expected.stet](src/expected.stet), which states the rules slow
 
 **The history**
 - A replay always ends. It answers for the moment that was asked about, with every grant, reversal and
-  session up to then, and no others. Recording the events one at a time gives the same grants and
-  minutes, however often `advance` is called between them.
+  session up to then, and no others. Recording the events one at a time, in the order below, gives the
+  same grants and minutes, however often `advance` is called between them.
 - Events are applied in order of time. Those of one instant keep their order, with reversals last.
 - A history is refused exactly when an event up to that moment reuses a grant's id or names something
   unknown. `record` also refuses an event in the library's past, and changes nothing when it refuses.
@@ -110,7 +110,12 @@ library with [src/expected.stet](src/expected.stet), which states the rules slow
 - A refund is offered exactly when a purchase hasn't been reversed, and is within both limits. One
   that's refused is given the first reason that applies.
 - A preview lists exactly the titles whose access would differ without that grant, once each and in
-  order. Reversing the grant at that moment changes just those, and in just that way.
+  order. Reversing the grant at that moment changes just those, and in just that way. It says nothing
+  of what stops later, when another grant runs out.
+
+**Crashes**
+- No index in this project's code is out of range, and no arithmetic overflows. One sum is checked on
+  every call instead, and would panic if a purchase were played for 2^63 minutes.
 
 The proofs begin with the products, limits, events and time that the library is given, and stop at the
 values that it returns. They take the answers to NOTES.md's open questions as the rules.
@@ -122,6 +127,8 @@ values that it returns. They take the answers to NOTES.md's open questions as th
 - Which error a refused catalog or history is given.
 - Reading the files and options, passing them to the library, the wording and dates of the reports, and
   the exit codes.
-- That nothing panics. Indexes and arithmetic that aren't proved safe are checked at run time.
+- That nothing else panics, including the libraries that come with Stet.
 - A large library. A history of 210,000 events over 60,000 titles was measured at about half a second
-  and 100 MB.
+  and 100 MB. Grants that are gone don't add up to slow a replay, and a preview looks only at its
+  grant's titles and their add-ons. The time does grow with the square of what's held at once: 20,000
+  copies of one game took 2 s, and 8,000 games that were all running took 6 s.
